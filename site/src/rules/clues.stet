@@ -1,0 +1,57 @@
+// What the player is told, and what it takes to explain it.
+import ./grid { Grid }
+import ./plot { Cell, Pass, Plot }
+import ./storm { Storm }
+
+// `printed` leaves out the smudged yields. `loads` has a ticket for each pass, which is none if
+// its weight was washed out.
+pub data Clues { field: Plot, printed: Grid, loads: List<Int?>, storm: Storm }
+
+// An account of a harvest: the passes in order, and every yield.
+pub data Answer { passes: List<Pass>, yields: Grid }
+
+// The smudged cells, in reading order.
+pub fn Clues.smudges(self) -> List<Cell> {
+  @field.cells().filter(cell => @printed.at(cell) is none)
+}
+
+// This is the only judge of an answer, for the setter and the player alike.
+pub fn Clues.accept(self, answer: Answer) -> Bool {
+  passes = answer.passes
+  if passes.size != @loads.size or not @field.is_shaved_by(passes) { return false }
+  if not @field.after(passes, passes.size).is_empty() { return false }
+  if not answer.yields.restores(@printed, @field.cells()) { return false }
+
+  for turn, pass in passes {
+    if @storm.catches(pass.standing, turn) { return false }
+    if @loads[turn] is some(load) and answer.yields.total(pass.strip().cells()) != load {
+      return false
+    }
+  }
+
+  true
+}
+
+// These are the three rules of SPEC.md, for any answer that's accepted.
+pub proof fn keeps_the_rules(clues: Clues, answer: Answer, cell: Cell) {
+  require clues.accept(answer)
+
+  // Every cell is harvested exactly once.
+  claim answer.passes.count(pass => pass.strip().has(cell))
+    == if clues.field.has(cell) { 1 } else { 0 }
+
+  // That's before the storm reaches it.
+  claim every turn, pass in answer.passes {
+    if pass.strip().has(cell) { cell.column >= turn / clues.storm.pace }
+  }
+
+  // Each load equals its strip's sum.
+  claim every turn, ticket in clues.loads {
+    if ticket is some(load) {
+      load
+        == answer.passes[turn].strip().cells().sum(each_cell => answer.yields.at(each_cell) else 0)
+    }
+  }
+
+  plot.cuts_once(clues.field, answer.passes, answer.passes.size, cell)
+}

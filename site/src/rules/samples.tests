@@ -1,0 +1,36 @@
+// Small fields that were worked out by hand, for the tests to share.
+import ./clues { Answer, Clues }
+import ./grid { Grid, Yield }
+import ./plot { Cell, Edge, Pass, Plot }
+import ./storm { Storm }
+
+// Reads rows such as "12? 456", where a question mark is a smudge.
+pub fn grid_of(rows: Str) -> Grid {
+  var made = Grid {}
+  for row, digits in rows.split(' ').list() {
+    for column, digit in digits.bytes {
+      if digit != '?' { made.yields[Cell { row, column }] = Yield(digit - '0') }
+    }
+  }
+
+  made
+}
+
+pub fn clues_of(rows: Str, loads: List<Int?>, pace: Int = 99) -> Clues {
+  lines = rows.split(' ').list()
+  field = Plot { top: 0, left: 0, bottom: lines.size, right: lines[0].size }
+  Clues { field, printed: grid_of(rows), loads, storm: Storm { pace } }
+}
+
+pub fn passes_of(field: Plot, edges: [Edge]) -> List<Pass> {
+  var passes = List<Pass>()
+  for edge in edges {
+    passes.push(field.after(passes, passes.size).pass_along(edge))
+  }
+
+  passes
+}
+
+pub fn answer_of(rows: Str, edges: [Edge]) -> Answer {
+  Answer { passes: passes_of(clues_of(rows, []).field, edges), yields: grid_of(rows) }
+}
