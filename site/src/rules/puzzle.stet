@@ -1,0 +1,70 @@
+// A puzzle is a set of clues that has exactly one answer.
+import ./clues { Answer, Clues }
+import ./grid
+import ./plot { Cell }
+import ./solver
+
+pub type Puzzle { pub readonly clues: Clues, pub readonly answer: Answer }
+  claim @clues.accept(@answer)
+  // A player never has to guess, since any answer that's accepted is this one.
+  claim every other: Answer {
+    if @clues.accept(other) { are_alike(@clues, @answer, other) }
+  }
+
+spec fn are_alike(clues: Clues, one: Answer, other: Answer) -> Bool {
+  one.passes == other.passes
+    and every cell in clues.field.cells() { one.yields.at(cell) == other.yields.at(cell) }
+}
+
+// This is the only way to make a Puzzle. It gives none if the clues leave anything in doubt.
+pub fn Puzzle.of(clues: Clues, answer: Answer) -> Puzzle? {
+  if not clues.accept(answer) or not weighs_every_smudge(clues, answer) { return none }
+  for turn, pass in answer.passes {
+    if solver.rival(clues, turn, pass) is not none { return none }
+  }
+
+  prove every other: Answer {
+    if clues.accept(other) { are_alike(clues, answer, other) }
+  } by {
+    if clues.accept(other) { has_no_other_answer(clues, answer, other) }
+  }
+
+  Puzzle { clues, answer }
+}
+
+// Whether each smudge is the only one in its strip, and that strip's weight is known.
+fn weighs_every_smudge(clues: Clues, answer: Answer) -> Bool {
+  for turn, pass in answer.passes {
+    most = if clues.loads[turn] is none { 0 } else { 1 }
+    if clues.printed.gaps(pass.strip().cells()) > most { return false }
+  }
+
+  true
+}
+
+proof fn has_no_other_answer(clues: Clues, known: Answer, other: Answer) {
+  require clues.accept(known) and clues.accept(other) and weighs_every_smudge(clues, known)
+  require every turn, pass in known.passes { solver.is_forced(clues, turn, pass) }
+  claim are_alike(clues, known, other)
+
+  solver.forced_passes_agree(clues, known, other, known.passes.size)
+  prove every cell in clues.field.cells() { known.yields.at(cell) == other.yields.at(cell) } by {
+    yields_agree(clues, known, other, cell)
+  }
+}
+
+proof fn yields_agree(clues: Clues, known: Answer, other: Answer, cell: Cell) {
+  require clues.accept(known) and clues.accept(other) and weighs_every_smudge(clues, known)
+  require known.passes == other.passes and clues.field.has(cell)
+  claim known.yields.at(cell) == other.yields.at(cell)
+
+  plot.cuts_once(clues.field, known.passes, known.passes.size, cell)
+  if known.passes.find_where(pass => pass.strip().has(cell)) is some(turn) {
+    spec cells = known.passes[turn].strip().cells()
+    prove every neighbor in cells { clues.field.has(neighbor) } by {
+      plot.cuts_once(clues.field, known.passes, turn, neighbor)
+    }
+
+    grid.weight_settles_gap(clues.printed, known.yields, other.yields, cells)
+  }
+}
