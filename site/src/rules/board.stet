@@ -1,0 +1,90 @@
+// A player's work on a field. Whatever they press or drag, it can't break the claims below.
+import ./clues { Answer, Clues }
+import ./grid { Grid, Yield }
+import ./plot { Cell, Edge, Pass, Plot }
+import ./solver { Objection }
+
+// `yields` has the printed yields and the ones that the player has penciled in.
+pub type Board {
+  pub readonly clues: Clues,
+  pub readonly passes: List<Pass>,
+  pub readonly yields: Grid,
+}
+  // Each strip was a whole edge of what stood, so by `plot.cuts_once` no cell is cut twice.
+  claim @clues.field.is_shaved_by(@passes)
+  claim @passes.size <= @clues.loads.size
+  // It never rains on standing crop.
+  claim every turn, pass in @passes { not @clues.storm.catches(pass.rest(), turn + 1) }
+  // Only a smudge can be written on.
+  claim every cell, printed in @clues.printed.yields { @yields.at(cell) == printed }
+
+pub fn Board.new(clues: Clues) -> Board { Board { clues, passes: [], yields: clues.printed } }
+
+pub fn Board.standing(self) -> Plot { @clues.field.after(@passes, @passes.size) }
+
+pub fn Board.is_cleared(self) -> Bool {
+  @standing().is_empty() or @passes.size == @clues.loads.size
+}
+
+pub fn Board.is_solved(self) -> Bool { @clues.accept(Answer { passes: @passes, yields: @yields }) }
+
+// Whether there's crop left, but no edge that the next ticket allows.
+pub fn Board.is_stuck(self) -> Bool {
+  not @is_cleared() and solver.options(@clues, @passes.size, @standing()).is_empty()
+}
+
+// Cuts the strip along an edge, or else says why that can't be the next pass.
+pub fn Board.cut(edit self, edge: Edge) -> Objection? {
+  require not @is_cleared()
+  spec wanted = old @standing().pass_along(edge)
+
+  // By `solver.allows_true_pass`, the right strip is never refused.
+  claim (result is none)
+    == old solver.options(@clues, @passes.size, @standing()).has(@standing().pass_along(edge))
+  claim if result is none { @passes == old @passes + [wanted] } else { @passes == old @passes }
+  claim @clues == old @clues and @yields == old @yields
+
+  pass = @standing().pass_along(edge)
+  objection = solver.objection(@clues, @passes.size, pass)
+  if objection is none { @passes.push(pass) }
+
+  objection
+}
+
+// Keeps the first `count` passes. A yield in a later strip was worked out from that strip's load,
+// so it's rubbed out too.
+pub fn Board.rewind(edit self, count: Int) {
+  require 0 <= count <= @passes.size
+  claim @passes == (old @passes)[..count]
+
+  regrown = @passes[count..].flat_map(pass => pass.strip().cells())
+  for cell in regrown { @pencil(cell, none) }
+  @passes.truncate(count)
+}
+
+// Writes a yield on a smudge, or rubs it out. Any other cell is left alone.
+pub fn Board.pencil(edit self, cell: Cell, amount: Yield?) {
+  claim @passes == old @passes and @clues == old @clues
+
+  if not @clues.field.has(cell) or @clues.printed.at(cell) is not none { return }
+  match amount {
+    some(digit) => @yields.yields[cell] = digit
+    none => _ = @yields.yields.swap_remove(cell)
+  }
+}
+
+// How a ticket compares with the strip that was drawn for it.
+pub type Tally =
+  | uncut
+  | incomplete  // The strip has a smudge with nothing written on it.
+  | agrees(total: Int)
+  | disagrees(total: Int)
+
+pub fn Board.tally(self, turn: Int) -> Tally {
+  pass = @passes.get(turn) else return :uncut
+  cells = pass.strip().cells()
+  if @yields.gaps(cells) > 0 { return :incomplete }
+
+  total = @yields.total(cells)
+  if (@clues.loads[turn] else total) == total { :agrees(total) } else { :disagrees(total) }
+}
