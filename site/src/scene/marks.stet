@@ -1,0 +1,52 @@
+// What's written over the picture. It's painted last, so that no weather hides a clue.
+import browser
+import math { tau }
+import ../rules/board { Board }
+import ../rules/plot { Cell, Plot }
+import ../words
+import ./brush { Pen, noise }
+import ./layout { Area, Layout, Point, tile }
+
+const ink = "#3d2708"
+const chalk = "#fdf6e0"
+
+// The letters of the columns, and the numbers of the rows.
+pub fn paint_bearings(pen: Pen, field: Plot, view: Layout) {
+  pixel = 1.0 / view.scale
+  gap = 6.0 + 8.0 * pixel
+  for column in 0..field.width() {
+    at = Point { x: (F64(column) + 0.5) * tile, y: -gap - 2.0 * pixel }
+    brush.write(pen, chalk, words.column_name(column), at, 13.0 * pixel)
+  }
+
+  for row in 0..field.height() {
+    at = Point { x: -gap, y: (F64(row) + 0.5) * tile }
+    brush.write(pen, chalk, "{row + 1}", at, 13.0 * pixel)
+  }
+}
+
+pub fn paint_yields(pen: Pen, board: Board) {
+  for cell in board.clues.field.cells() {
+    match board.clues.printed.at(cell) {
+      some(amount) => brush.write(pen, ink, "{amount}", layout.middle_of(cell), 48.0)
+      none => paint_smudge(pen, cell)
+    }
+  }
+}
+
+fn paint_smudge(pen: Pen, cell: Cell) {
+  at = layout.middle_of(cell)
+  salt = cell.row * 9 + cell.column
+  pen.fill_style = "#33261f"
+  pen.begin_path()
+  brush.add_circle(pen, at.x, at.y, 27.0)
+  for blot in 0..9 {
+    angle = (F64(blot) + noise(blot, salt)) * tau / 9.0
+    size = noise(salt, blot)
+    brush.add_circle(pen, at.x + angle.cos() * 21.0, at.y + angle.sin() * 19.0, 8.0 + size * 7.0)
+    brush.add_circle(pen, at.x + angle.sin() * 39.0, at.y + angle.cos() * 37.0, size * 3.0)
+  }
+
+  pen.fill()
+  brush.write(pen, "#c9b79c", "?", at, 42.0)
+}

@@ -1,0 +1,15 @@
+.stage {
+  position: relative;
+  grid-area: stage;
+  min-height: 0;
+  overflow: hidden;
+  border-radius: 14px;
+  background: #5f7f4a;
+  user-select: none;
+}
+
+canvas {
+  position: absolute;
+  width: 100%;
+  height: 100%;
+}
