@@ -48,3 +48,22 @@ h1 {
   font-size: 1.8rem;
   font-style: italic;
 }
+
+@media (width < 760px) {
+  .game {
+    grid-template:
+      "header" auto
+      "tickets" auto
+      "stage" minmax(22rem, 1fr)
+      "desk" auto
+      "tools" auto
+      / minmax(0, 1fr);
+    gap: 6px;
+    height: auto;
+    min-height: 100dvh;
+    padding: 6px;
+  }
+
+  .game > header hgroup { flex-direction: column; }
+  h1 { font-size: 1.25rem; }
+}

@@ -1,5 +1,7 @@
+import ./desk { Desk, Tools }
 import ./play
 import ./stage { Stage }
+import ./tickets { Tickets }
 
 view Page() {
   <main class="game dark">
@@ -9,6 +11,9 @@ view Page() {
         <p>{play.field.title()}</p>
       </hgroup>
     </header>
+    <Tickets/>
     <Stage/>
+    <Desk/>
+    <Tools/>
   </main>
 }

@@ -1,5 +1,6 @@
 // The canvas, and the loop that paints it.
 import browser
+import ./edges { EdgeButtons }
 import ./play
 import ./scene/layout { Layout }
 import ./scene/picture { Scene }
@@ -42,5 +43,6 @@ pub view Stage() {
       aria-label={words.standing_crop(play.board)}
       on.mount={await animate(element)}
     ></canvas>
+    if not play.board.is_cleared() { <EdgeButtons fit={@fit}/> }
   </div>
 }

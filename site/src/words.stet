@@ -1,7 +1,73 @@
 // What the page says about a board.
 import ./rules/board { Board }
+import ./rules/grid { greatest_yield, least_yield }
+import ./rules/plot { Cell, Edge, Plot }
+import ./rules/solver { Objection }
 
 pub fn column_name(column: Int) -> Text { "{Char(u8('A' + column))}" }
+
+pub fn cell_name(cell: Cell) -> Text { "{column_name(cell.column)}{cell.row + 1}" }
+
+pub fn strip_name(strip: Plot) -> Text {
+  first = cell_name(Cell { row: strip.top, column: strip.left })
+  last = cell_name(Cell { row: strip.bottom - 1, column: strip.right - 1 })
+  if first == last { first } else { "{first}–{last}" }
+}
+
+// The printed yields along an edge, added up, with a question mark for each smudge.
+pub fn edge_total(board: Board, edge: Edge) -> Text {
+  cells = board.standing().pass_along(edge).strip().cells()
+  (total, gaps) = (board.clues.printed.total(cells), board.clues.printed.gaps(cells))
+  marks = "?".repeat(gaps)
+  if gaps == 0 { "{total}" } else if total == 0 { marks } else { "{total}+{marks}" }
+}
+
+// What to do next.
+pub fn advice(board: Board) -> Text {
+  turn = board.passes.size
+  if board.is_cleared() { return "The harvest is in." }
+  if board.is_stuck() {
+    return "No edge fits pass {turn + 1}, so an earlier strip is wrong. Take one back."
+  }
+
+  if board.clues.storm.catches(board.standing(), turn + 1) { return rain_warning(board) }
+
+  match board.clues.loads[turn] {
+    some(load) => "Pass {turn + 1} brought in {load}. Which edge was it?"
+    none => "The weight of pass {turn + 1} is washed out. Which edge lets the rest work out?"
+  }
+}
+
+fn rain_warning(board: Board) -> Text {
+  "The rain reaches column {column_name(board.standing().left)} after this pass, so all of it has to go now."
+}
+
+// Why an edge can't be the next pass.
+pub fn refusal(board: Board, edge: Edge, objection: Objection) -> Text {
+  turn = board.passes.size
+  match objection {
+    :rain => "Not the {edge.name} edge. {rain_warning(board)}"
+    :weight => {
+      load = board.clues.loads[turn] else panic("only a known weight can be objected to")
+      "The {edge.name} edge weighs {edge_weight(board, edge)}, but ticket {turn + 1} says {load}."
+    }
+    :too_soon => {
+      spare = board.clues.loads.size - turn - 1
+      "That would clear the field with {spare.with_noun("ticket", "tickets")} left over."
+    }
+    :too_late => "This is the last ticket, so its pass has to take all that's left."
+  }
+}
+
+fn edge_weight(board: Board, edge: Edge) -> Text {
+  cells = board.standing().pass_along(edge).strip().cells()
+  (total, gaps) = (board.clues.printed.total(cells), board.clues.printed.gaps(cells))
+  if gaps == 0 {
+    "{total}"
+  } else {
+    "{total + gaps * least_yield} to {total + gaps * greatest_yield}"
+  }
+}
 
 // The picture in words, for someone who can't see it.
 pub fn standing_crop(board: Board) -> Text {

@@ -25,10 +25,21 @@ pub fn paint_bearings(pen: Pen, field: Plot, view: Layout) {
   }
 }
 
+// Rings a strip that has been cut, and tags it with its ticket's number.
+pub fn paint_strip(pen: Pen, board: Board, turn: Int) {
+  area = Area.of(board.passes[turn].strip()).grown(-6.0)
+  color = if board.tally(turn) is :disagrees(_) { "#ff8f7a" } else { chalk }
+  brush.outline(pen, color, area, 2.5, 16.0)
+  tag = Point { x: area.left + 13.0, y: area.top + 13.0 }
+  brush.disc(pen, color, tag.x, tag.y, 16.0)
+  brush.write(pen, ink, "{turn + 1}", tag, 21.0)
+}
+
 pub fn paint_yields(pen: Pen, board: Board) {
   for cell in board.clues.field.cells() {
+    (color, size) = if board.standing().has(cell) { (ink, 48.0) } else { (chalk, 38.0) }
     match board.clues.printed.at(cell) {
-      some(amount) => brush.write(pen, ink, "{amount}", layout.middle_of(cell), 48.0)
+      some(amount) => brush.write(pen, color, "{amount}", layout.middle_of(cell), size)
       none => paint_smudge(pen, cell)
     }
   }

@@ -23,5 +23,6 @@ pub fn paint(pen: Pen, view: Layout, scene: Scene) {
   crop.paint_wheat(pen, scene.board.standing(), scene.seconds)
   marks.paint_bearings(pen, field, view)
   marks.paint_yields(pen, scene.board)
+  for turn in 0..scene.board.passes.size { marks.paint_strip(pen, scene.board, turn) }
   pen.restore()
 }

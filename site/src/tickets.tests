@@ -1,0 +1,49 @@
+// The first field is 9441 / 8579 / 2417 / 5468, and its storm moves every three passes.
+import test_tabs { css }
+import ./helpers { cut, message, open, strips }
+
+with test_tabs
+
+test "the tickets show the weights, and when the rain comes" {
+  tab = open("/")
+  expect tab.texts(css(".load")) == ["18", "24", "?", "10", "5", "?"]
+  expect tab.texts(css(".rain")) == ["Rain reaches column A"]
+  expect tab.count(css("li:nth-child(3) .rain")) == 1
+}
+
+test "the edges add up just what's still standing" {
+  tab = open("/")
+  expect tab.texts(css(".edge b")) == ["18", "25", "23", "24"]
+  cut(tab, [:north])
+  expect tab.texts(css(".edge b")) == ["29", "24", "23", "15"]
+  expect tab.name_of(css("canvas")) == "Standing from A2, row by row: 8 5 7 9; 2 4 1 7; 5 4 6 8."
+}
+
+test "each ticket shows the strip that was drawn for it" {
+  tab = open("/")
+  cut(tab, [:north, :east, :west])
+  expect strips(tab) == ["A1–D1", "D2–D4", "A2–A4"]
+  expect tab.texts(css(".drawn .tally")) == ["= 18 ✓", "= 24 ✓", "= 15"]
+  expect tab.texts(css("[aria-current=step] .turn")) == ["4"]
+  expect message(tab) == "Pass 4 brought in 10. Which edge was it?"
+}
+
+test "a strip of the wrong weight, or one that's too late for the rain, is refused" {
+  tab = open("/")
+  cut(tab, [:west])
+  expect message(tab) == "The west edge weighs 24, but ticket 1 says 18."
+  cut(tab, [:north, :east, :south])
+  expect message(tab).starts_with("Not the south edge. The rain reaches column A after this pass")
+  expect strips(tab) == ["A1–D1", "D2–D4"]
+}
+
+test "passes are taken back singly, from a ticket, or all at once" {
+  tab = open("/")
+  cut(tab, [:north, :east, :west, :south])
+  tab.click("Take back")
+  expect strips(tab).size == 3
+  tab.click(css("li:nth-child(2) .ticket"))
+  expect strips(tab) == ["A1–D1"]
+  tab.click("Start over")
+  expect strips(tab).is_empty() and tab.is_disabled("Take back")
+}
