@@ -3,7 +3,7 @@
 @palette { color: #efc04f; gray: cool }
 
 :root {
-  --background: #171d29;
+  --background: light-dark(white, #171d29);
   --font-heading: "Iowan Old Style", "Palatino Linotype", Palatino, Georgia, "Liberation Serif", serif;
   --font-sans: "Trebuchet MS", "Liberation Sans", system-ui, sans-serif;
   --slate: #232c3d;

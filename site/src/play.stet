@@ -2,6 +2,7 @@
 import ./rules/board { Board }
 import ./rules/farm { Field }
 import ./rules/plot { Edge }
+import ./rules/timeline { ticks_per_pass }
 import ./words
 
 pub var field = Field.season(:paddock)
@@ -9,6 +10,10 @@ pub var board = Board(@field.puzzle().clues)
 
 // An answer to the player's last move, which is shown in place of the usual advice.
 var remark: Text? = none
+
+// How far the picture has got. It follows the board, so that no move has to wait for a combine.
+pub var playhead = 0
+live last_tick = timeline.end(@board)
 
 pub live message = @remark else words.advice(@board)
 
@@ -30,4 +35,18 @@ pub fn rewind(count: Int) {
 pub fn take_back() { rewind(@board.passes.size - 1) }
 
 // Brings everything else into line with a board that has changed.
-fn settle() { @remark = none }
+fn settle() {
+  @remark = none
+  @playhead = min(@playhead, @last_tick)
+}
+
+// Moves the picture on by a frame. The further behind the board it is, the faster it goes.
+pub fn advance(milliseconds: F64, is_calm: Bool) {
+  behind = @last_tick - @playhead
+  speed = 0.8 + 0.5 * F64(behind) / F64(ticks_per_pass)
+  @playhead += if is_calm {
+    behind
+  } else {
+    (milliseconds * speed).ceil().to_int_clamped(0, behind)
+  }
+}

@@ -9,16 +9,25 @@ import ./words
 // More pixels than this cost a phone its frame rate, and can hardly be seen.
 const greatest_pixel_ratio = 2.0
 
+// A hidden tab gets no frames, and shouldn't skip ahead when it's shown again.
+const longest_frame_ms = 250.0
+
 var size = (800.0, 600.0)
 live fit = Layout(play.board.clues.field, @size.0, @size.1)
 
 fn animate(canvas: HTMLCanvasElement) {
   pen = canvas.get_context("2d") else return
+  var last_frame = await Window.next_frame()
   loop {
     now = await Window.next_frame()
+    is_calm = Window.matches_media("(prefers-reduced-motion: reduce)")
+    play.advance(min(now - last_frame, longest_frame_ms), is_calm)
+    last_frame = now
+
+    seconds = if is_calm { 0.0 } else { now / 1000.0 }
     ratio = match_screen(canvas)
     pen.set_transform(ratio, 0, 0, ratio, 0, 0)
-    picture.paint(pen, @fit, Scene { board: play.board, seconds: now / 1000.0 })
+    picture.paint(pen, @fit, Scene { board: play.board, playhead: play.playhead, seconds })
   }
 }
 

@@ -61,6 +61,16 @@ pub fn lines(pen: Pen, color: Str, width: F64, add_lines: fn()) {
   pen.stroke()
 }
 
+// Keeps whatever `paint` paints inside this area.
+pub fn within(pen: Pen, area: Area, paint: fn()) {
+  pen.save()
+  pen.begin_path()
+  pen.rect(area.left, area.top, area.width(), area.height())
+  pen.clip()
+  paint()
+  pen.restore()
+}
+
 pub fn write(pen: Pen, color: Str, text: Str, at: Point, size: F64) {
   pen.font = "700 {size.to_fixed(1)}px 'Trebuchet MS', 'Liberation Sans', sans-serif"
   pen.text_align = :center

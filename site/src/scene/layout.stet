@@ -28,6 +28,10 @@ pub fn Area.middle(self) -> Point {
   Point { x: (@left + @right) / 2.0, y: (@top + @bottom) / 2.0 }
 }
 
+pub fn Area.has(self, point: Point) -> Bool {
+  @left <= point.x < @right and @top <= point.y < @bottom
+}
+
 pub fn Area.grown(self, by: F64) -> Area {
   Area { left: @left - by, top: @top - by, right: @right + by, bottom: @bottom + by }
 }

@@ -35,9 +35,9 @@ pub fn paint_strip(pen: Pen, board: Board, turn: Int) {
   brush.write(pen, ink, "{turn + 1}", tag, 21.0)
 }
 
-pub fn paint_yields(pen: Pen, board: Board) {
+pub fn paint_yields(pen: Pen, board: Board, unmown: [Cell]) {
   for cell in board.clues.field.cells() {
-    (color, size) = if board.standing().has(cell) { (ink, 48.0) } else { (chalk, 38.0) }
+    (color, size) = if unmown.has(cell) { (ink, 48.0) } else { (chalk, 38.0) }
     match board.clues.printed.at(cell) {
       some(amount) => brush.write(pen, color, "{amount}", layout.middle_of(cell), size)
       none => paint_smudge(pen, cell)

@@ -1,14 +1,42 @@
 // Puts the scene together, from the ground up.
 import browser
 import ../rules/board { Board }
+import ../rules/plot { Cell }
+import ../rules/timeline
 import ./brush { Pen }
+import ./combine { Drive }
 import ./crop
 import ./land
 import ./layout { Area, Layout }
 import ./marks
 
 // All that one frame shows. `seconds` moves the wind and the weather.
-pub data Scene { board: Board, seconds: F64 }
+pub data Scene { board: Board, playhead: Int, seconds: F64 }
+
+// How many of the board's passes the combine has finished by now.
+fn Scene.finished(self) -> Int {
+  var count = 0
+  while count < @board.passes.size and timeline.driven(@playhead, count) == timeline.whole {
+    count += 1
+  }
+
+  count
+}
+
+fn Scene.drive(self) -> Drive? {
+  turn = @finished()
+  Drive {
+    pass: try @board.passes.get(turn),
+    share: F64(timeline.driven(@playhead, turn)) / F64(timeline.whole),
+  }
+}
+
+// The cells whose middles are still in wheat.
+fn Scene.unmown(self) -> List<Cell> {
+  drive = @drive() else return @board.standing().cells()
+  ahead = drive.pass.strip().cells().filter(cell => drive.uncut().has(layout.middle_of(cell)))
+  drive.pass.rest().cells() + ahead
+}
 
 pub fn paint(pen: Pen, view: Layout, scene: Scene) {
   field = scene.board.clues.field
@@ -20,9 +48,16 @@ pub fn paint(pen: Pen, view: Layout, scene: Scene) {
 
   land.paint(pen, view, field)
   crop.paint_stubble(pen, field)
-  crop.paint_wheat(pen, scene.board.standing(), scene.seconds)
+  paint_crop(pen, scene)
   marks.paint_bearings(pen, field, view)
-  marks.paint_yields(pen, scene.board)
-  for turn in 0..scene.board.passes.size { marks.paint_strip(pen, scene.board, turn) }
+  marks.paint_yields(pen, scene.board, scene.unmown())
+  for turn in 0..scene.finished() { marks.paint_strip(pen, scene.board, turn) }
+  if scene.drive() is some(drive) { combine.paint(pen, drive) }
   pen.restore()
+}
+
+fn paint_crop(pen: Pen, scene: Scene) {
+  drive = scene.drive() else return crop.paint_wheat(pen, scene.board.standing(), scene.seconds)
+  crop.paint_wheat(pen, drive.pass.rest(), scene.seconds)
+  brush.within(pen, drive.uncut(), () => crop.paint_wheat(pen, drive.pass.strip(), scene.seconds))
 }

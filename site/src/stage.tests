@@ -1,0 +1,56 @@
+// These tests read the picture back from the canvas's pixels.
+import test_tabs { BrowserTab, css, wait }
+import ./helpers { color_at, cut, open, painted_crop, pixel_at }
+
+with test_tabs
+
+test "the picture loses the strips that are cut, and grows back those that are taken back" {
+  tab = open("/")
+  expect painted_crop(tab) == "#### #### #### ####"
+  cut(tab, [:north, :east])
+  wait(2s)
+  expect painted_crop(tab) == ".... ###. ###. ###."
+  tab.click("Take back")
+  wait(250ms)
+  expect painted_crop(tab) == ".... #### #### ####"
+}
+
+test "wheat stands in front of the combine until it gets there" {
+  tab = open("/")
+  cut(tab, [:north])
+  wait(250ms)
+  expect painted_crop(tab).starts_with(".") and painted_crop(tab).ends_with("# #### #### ####")
+}
+
+test "with reduced motion, a strip goes at once" {
+  tab = open("/")
+  tab.set_reduced_motion(true)
+  cut(tab, [:north, :east])
+  wait(250ms)
+  expect painted_crop(tab) == ".... ###. ###. ###."
+}
+
+// How red some pixels in the middle of a cell are.
+fn ink_of(tab: BrowserTab, column: Int, row: Int) -> List<Int> {
+  middle = pixel_at(tab, F64(column) + 0.5, F64(row) + 0.5)
+  List.filled_by(15, i => {
+    (across, down) = (F64(i % 3 - 1) * 8.0, F64(i / 3 - 2) * 7.0)
+    tab.color_at(css("canvas"), middle.x + across + 0.5, middle.y + down + 0.5).r
+  })
+}
+
+// The two shades of wheat behind the ink are 10 apart.
+fn look_alike(one: [Int], other: [Int]) -> Bool {
+  List.filled_by(one.size, i => (one[i] - other[i]).abs()).all(gap => gap <= 10)
+}
+
+test "two cells are inked alike just when their yields are equal" {
+  tab = open("/")
+  yields = [9, 4, 4, 1, 8, 5, 7, 9, 2, 4, 1, 7, 5, 4, 6, 8]
+  inks = List.filled_by(16, i => ink_of(tab, i % 4, i / 4))
+  for one in 0..16 {
+    for other in 0..one {
+      expect look_alike(inks[one], inks[other]) == (yields[one] == yields[other])
+    }
+  }
+}
