@@ -30,6 +30,24 @@ test "with reduced motion, a strip goes at once" {
   expect painted_crop(tab) == ".... ###. ###. ###."
 }
 
+// How many columns are darkened by the storm, which makes them more blue than red.
+fn wet_columns(tab: BrowserTab) -> Int {
+  [0.8, 1.8, 2.8, 3.8].map(x => color_at(tab, x, 1.8)).count(color => color.b > color.r)
+}
+
+test "the rain reaches column A after the third pass, and no sooner" {
+  tab = open("/")
+  cut(tab, [:north, :east])
+  wait(2s)
+  expect wet_columns(tab) == 0
+  cut(tab, [:west])
+  wait(2s)
+  expect wet_columns(tab) == 1
+  tab.click("Take back")
+  wait(250ms)
+  expect wet_columns(tab) == 0
+}
+
 // How red some pixels in the middle of a cell are.
 fn ink_of(tab: BrowserTab, column: Int, row: Int) -> List<Int> {
   middle = pixel_at(tab, F64(column) + 0.5, F64(row) + 0.5)

@@ -2,6 +2,7 @@
 import browser
 import math { tau }
 import ../rules/board { Board }
+import ../rules/clues { Clues }
 import ../rules/plot { Cell, Plot }
 import ../words
 import ./brush { Pen, noise }
@@ -22,6 +23,25 @@ pub fn paint_bearings(pen: Pen, field: Plot, view: Layout) {
   for row in 0..field.height() {
     at = Point { x: -gap, y: (F64(row) + 0.5) * tile }
     brush.write(pen, chalk, "{row + 1}", at, 13.0 * pixel)
+  }
+}
+
+// Under each column that the rain reaches during the harvest, the last pass that finds it dry.
+pub fn paint_deadlines(pen: Pen, clues: Clues, view: Layout) {
+  for column in 0..clues.storm.front(clues.loads.size - 1) {
+    deadline = clues.storm.deadline(column)
+    (text, width) = if view.scale > 0.8 {
+      ("rain after {deadline}", 78.0)
+    } else {
+      ("by {deadline}", 36.0)
+    }
+
+    pen.save()
+    pen.translate((F64(column) + 0.5) * tile, Area.of(clues.field).bottom)
+    pen.scale(1.0 / view.scale, 1.0 / view.scale)
+    brush.block(pen, "#27477a", -width / 2.0, 6.0, width, 18.0, radius: 9.0)
+    brush.write(pen, "#dcebfc", text, Point { x: 0.0, y: 15.0 }, 11.5)
+    pen.restore()
   }
 }
 

@@ -7,8 +7,9 @@ import ./brush { Pen }
 import ./combine { Drive }
 import ./crop
 import ./land
-import ./layout { Area, Layout }
+import ./layout { Area, Layout, tile }
 import ./marks
+import ./weather { Weather }
 
 // All that one frame shows. `seconds` moves the wind and the weather.
 pub data Scene { board: Board, playhead: Int, seconds: F64 }
@@ -31,6 +32,10 @@ fn Scene.drive(self) -> Drive? {
   }
 }
 
+fn Scene.front(self) -> F64 {
+  F64(timeline.rain_line(@board, @playhead)) / F64(timeline.whole) * tile
+}
+
 // The cells whose middles are still in wheat.
 fn Scene.unmown(self) -> List<Cell> {
   drive = @drive() else return @board.standing().cells()
@@ -49,7 +54,14 @@ pub fn paint(pen: Pen, view: Layout, scene: Scene) {
   land.paint(pen, view, field)
   crop.paint_stubble(pen, field)
   paint_crop(pen, scene)
+  weather.paint(pen, Weather {
+    visible: view.visible(),
+    front: scene.front(),
+    seconds: scene.seconds,
+  })
+
   marks.paint_bearings(pen, field, view)
+  marks.paint_deadlines(pen, scene.board.clues, view)
   marks.paint_yields(pen, scene.board, scene.unmown())
   for turn in 0..scene.finished() { marks.paint_strip(pen, scene.board, turn) }
   if scene.drive() is some(drive) { combine.paint(pen, drive) }
