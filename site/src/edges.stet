@@ -1,4 +1,5 @@
 // A button beside each edge of the field, which adds up that edge of the crop and cuts it.
+import ./gesture
 import ./play
 import ./rules/plot { Edge }
 import ./scene/layout { Area, Layout, Point }
@@ -13,7 +14,12 @@ pub view EdgeButtons(fit: Layout) {
       style.left="{at.x}px"
       style.top="{at.y}px"
       aria-label="Cut the {edge.name} edge, {total}"
-      on.click={play.cut(edge)}
+      on.pointerenter={if not event.touch { gesture.hover(edge) }}
+      on.pointerleave={gesture.hover(none)}
+      on.click={
+        gesture.hover(none)
+        play.cut(edge)
+      }
     >
       <small>{edge.name}</small>
       <b>{total}</b>

@@ -47,3 +47,8 @@ pub fn painted_crop(tab: BrowserTab) -> Text {
 
   rows.join(" ")
 }
+
+pub fn point_at(tab: BrowserTab, x: F64, y: F64) {
+  at = pixel_at(tab, x, y)
+  tab.point_at(css("canvas"), at.x, at.y)
+}

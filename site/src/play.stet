@@ -1,7 +1,7 @@
 // The game that's being played.
 import ./rules/board { Board }
 import ./rules/farm { Field }
-import ./rules/plot { Edge }
+import ./rules/plot { Cell, Edge }
 import ./rules/timeline { ticks_per_pass }
 import ./words
 
@@ -22,6 +22,13 @@ pub fn cut(edge: Edge) {
   match @board.cut(edge) {
     some(objection) => @remark = words.refusal(@board, edge, objection)
     none => settle()
+  }
+}
+
+// Answers a tap or a line that cuts nothing.
+pub fn point_out(cell: Cell) {
+  if @board.standing().has(cell) {
+    @remark = "To cut a strip, drag along an outer row or column of the wheat."
   }
 }
 

@@ -12,4 +12,6 @@ canvas {
   position: absolute;
   width: 100%;
   height: 100%;
+  cursor: crosshair;
+  touch-action: pinch-zoom;
 }

@@ -1,6 +1,7 @@
 // The canvas, and the loop that paints it.
 import browser
 import ./edges { EdgeButtons }
+import ./gesture
 import ./play
 import ./scene/layout { Layout }
 import ./scene/picture { Scene }
@@ -27,7 +28,13 @@ fn animate(canvas: HTMLCanvasElement) {
     seconds = if is_calm { 0.0 } else { now / 1000.0 }
     ratio = match_screen(canvas)
     pen.set_transform(ratio, 0, 0, ratio, 0, 0)
-    picture.paint(pen, @fit, Scene { board: play.board, playhead: play.playhead, seconds })
+    picture.paint(pen, @fit, Scene {
+      board: play.board,
+      playhead: play.playhead,
+      aim: gesture.aim,
+      line: gesture.line,
+      seconds,
+    })
   }
 }
 
@@ -51,6 +58,12 @@ pub view Stage() {
       role="img"
       aria-label={words.standing_crop(play.board)}
       on.mount={await animate(element)}
+      on.pointerdown={
+        if event.button == 0 { gesture.press(event.id, @fit.to_scene(event.x, event.y)) }
+      }
+      on.pointermove={gesture.move(event.id, @fit.to_scene(event.x, event.y))}
+      on.pointerup={gesture.release()}
+      on.pointercancel={gesture.cancel()}
     ></canvas>
     if not play.board.is_cleared() { <EdgeButtons fit={@fit}/> }
   </div>

@@ -7,6 +7,7 @@ import ../rules/plot { Cell, Plot }
 import ../words
 import ./brush { Pen, noise }
 import ./layout { Area, Layout, Point, tile }
+import ./stroke { Stroke }
 
 const ink = "#3d2708"
 const chalk = "#fdf6e0"
@@ -43,6 +44,19 @@ pub fn paint_deadlines(pen: Pen, clues: Clues, view: Layout) {
     brush.write(pen, "#dcebfc", text, Point { x: 0.0, y: 15.0 }, 11.5)
     pen.restore()
   }
+}
+
+pub fn paint_aim(pen: Pen, strip: Plot) {
+  area = Area.of(strip).grown(-4.0)
+  brush.fill(pen, "rgb(255 255 255 / 0.45)", area, radius: 16.0)
+  brush.outline(pen, "#b5361f", area, 5.0, 16.0)
+}
+
+pub fn paint_line(pen: Pen, line: Stroke) {
+  brush.lines(pen, "rgb(181 54 31 / 0.35)", 22.0, () => {
+    pen.move_to(line.from.x, line.from.y)
+    pen.line_to(line.to.x, line.to.y)
+  })
 }
 
 // Rings a strip that has been cut, and tags it with its ticket's number.

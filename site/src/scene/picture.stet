@@ -1,7 +1,7 @@
 // Puts the scene together, from the ground up.
 import browser
 import ../rules/board { Board }
-import ../rules/plot { Cell }
+import ../rules/plot { Cell, Edge }
 import ../rules/timeline
 import ./brush { Pen }
 import ./combine { Drive }
@@ -9,10 +9,11 @@ import ./crop
 import ./land
 import ./layout { Area, Layout, tile }
 import ./marks
+import ./stroke { Stroke }
 import ./weather { Weather }
 
 // All that one frame shows. `seconds` moves the wind and the weather.
-pub data Scene { board: Board, playhead: Int, seconds: F64 }
+pub data Scene { board: Board, playhead: Int, aim: Edge?, line: Stroke?, seconds: F64 }
 
 // How many of the board's passes the combine has finished by now.
 fn Scene.finished(self) -> Int {
@@ -62,6 +63,11 @@ pub fn paint(pen: Pen, view: Layout, scene: Scene) {
 
   marks.paint_bearings(pen, field, view)
   marks.paint_deadlines(pen, scene.board.clues, view)
+  if scene.aim is some(edge) and not scene.board.is_cleared() {
+    marks.paint_aim(pen, scene.board.standing().pass_along(edge).strip())
+  }
+
+  if scene.line is some(line) and not line.is_tap() { marks.paint_line(pen, line) }
   marks.paint_yields(pen, scene.board, scene.unmown())
   for turn in 0..scene.finished() { marks.paint_strip(pen, scene.board, turn) }
   if scene.drive() is some(drive) { combine.paint(pen, drive) }

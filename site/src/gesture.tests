@@ -1,0 +1,46 @@
+import test_tabs { BrowserTab, css, wait }
+import ./helpers { color_at, message, open, pixel_at, point_at, strips }
+
+with test_tabs
+
+fn drag_along_row(tab: BrowserTab, y: F64) {
+  point_at(tab, 0.5, y)
+  tab.pointer_down()
+  point_at(tab, 3.5, y)
+}
+
+test "a drag lights up its strip, and cuts it when it's let go" {
+  tab = open("/")
+  drag_along_row(tab, 0.5)
+  wait(250ms)
+  expect color_at(tab, 1.74, 0.7).b > 140 and color_at(tab, 1.74, 1.7).b < 140
+  expect strips(tab).is_empty()
+  tab.pointer_up()
+  expect strips(tab) == ["A1–D1"]
+}
+
+test "a drag through the middle, or back to where it began, cuts nothing" {
+  tab = open("/")
+  drag_along_row(tab, 1.5)
+  tab.pointer_up()
+  expect message(tab) == "To cut a strip, drag along an outer row or column of the wheat."
+  drag_along_row(tab, 0.5)
+  point_at(tab, 0.5, 0.5)
+  tab.pointer_up()
+  expect strips(tab).is_empty()
+}
+
+test "a finger cuts, unless it's interrupted or joined by another" {
+  ending = each("lifted", "interrupted", "joined")
+  tab = open("/")
+  (from, to) = (pixel_at(tab, 0.5, 0.5), pixel_at(tab, 3.5, 0.5))
+  tab.finger_down(css("canvas"), from.x, from.y)
+  tab.finger_move(css("canvas"), to.x, to.y)
+  if ending == "joined" {
+    tab.finger_down(css("canvas"), from.x, from.y + 200.0, finger: 2)
+    tab.finger_up(finger: 2)
+  }
+
+  if ending == "interrupted" { tab.cancel_touch() } else { tab.finger_up() }
+  expect strips(tab).size == if ending == "lifted" { 1 } else { 0 }
+}

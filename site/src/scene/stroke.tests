@@ -1,0 +1,23 @@
+const crop = Plot { top: 1, left: 1, bottom: 4, right: 5 }
+
+fn line(x: F64, y: F64, to_x: F64, to_y: F64) -> Stroke {
+  Stroke { from: Point { x, y }, to: Point { x: to_x, y: to_y } }
+}
+
+test "a line along an edge names it, even if it's short, crooked or backward" {
+  expect line(20.0, 120.0, 600.0, 180.0).edge(crop) == :north
+  expect line(450.0, 350.0, 400.0, 350.0).edge(crop) == :south
+  expect line(150.0, 390.0, 170.0, 110.0).edge(crop) == :west
+  expect line(450.0, 150.0, 450.0, 250.0).edge(crop) == :east
+}
+
+test "a line through the middle or over stubble, or a tap, names no edge" {
+  expect line(150.0, 250.0, 450.0, 250.0).edge(crop) is none
+  expect line(150.0, 50.0, 450.0, 50.0).edge(crop) is none
+  expect line(10.0, 150.0, 90.0, 150.0).edge(crop) is none
+  expect line(150.0, 150.0, 170.0, 150.0).edge(crop) is none
+}
+
+test "a line across the end of a last row takes just that cell" {
+  expect line(450.0, 110.0, 450.0, 190.0).edge(Plot { ..crop, bottom: 2 }) == :east
+}
