@@ -13,6 +13,10 @@
   --rain: #a9cdf2;
 }
 
+.gold { --ribbon: #f5cf62; }
+.silver { --ribbon: #cfd8e3; }
+.bronze { --ribbon: #e0a070; }
+
 .game {
   display: grid;
   grid-template:
@@ -65,5 +69,5 @@ h1 {
   }
 
   .game > header hgroup { flex-direction: column; }
-  h1 { font-size: 1.25rem; }
+  h1 { font-size: 1.15rem; }
 }

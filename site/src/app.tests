@@ -1,4 +1,7 @@
 import test_tabs { css, open_tab, wait }
+import ./helpers { cut, message, open, painted_crop, point_at, strips }
+import ./rules/farm { Field }
+import ./words
 
 with test_tabs
 
@@ -10,4 +13,125 @@ test "the first field is drawn in wheat, in a green meadow" {
   grass = tab.color_at(css("canvas"), canvas.width / 2.0, 4.0)
   expect wheat.r > 190 and wheat.r > wheat.g and grass.g > grass.r
   expect tab.is_visible("1. Home Paddock")
+}
+
+test "each field keeps its own strips, through Back and a reload" {
+  tab = open("/?field=1")
+  cut(tab, [:north])
+  tab.click("Fields")
+  tab.click(css(".field", showing: "Puddle Lane"))
+  expect tab.address() == "/?field=2" and strips(tab).is_empty()
+  tab.back()
+  expect strips(tab) == ["A1–D1"]
+  tab.reload()
+  expect strips(tab) == ["A1–D1"]
+}
+
+test "two tabs don't lose each other's fields" {
+  (one, other) = (open("/?field=1"), open("/?field=2"))
+  cut(one, [:north])
+  cut(other, [:south])
+  cut(one, [:east])
+  one.visit("/?field=2")
+  other.visit("/?field=1")
+  expect strips(one) == ["A4–D4"] and strips(other) == ["A1–D1", "D2–D4"]
+}
+
+test "a bad link is explained, and the day's field goes by the date" {
+  tab = open("/?field=nowhere")
+  expect message(tab) == "That link names no field, so here is one from the season."
+  tab.click("Fields")
+  tab.click("Field of the day")
+  expect tab.is_visible("Field of the day, 2027-03-01")
+}
+
+test "the keys cut and take back, but not from behind a dialog" {
+  tab = open("/")
+  for key in ["up", "right", "left", "down", "z"] { tab.press(key) }
+  tab.click("Rules")
+  tab.press("z")
+  tab.click("To the field")
+  expect strips(tab) == ["A1–D1", "D2–D4", "A2–A4"]
+}
+
+test "the largest field fits a phone" {
+  tab = open("/?field=12")
+  tab.resize(390, 800)
+  wait(500ms)
+  expect not tab.overflows_horizontally(css("html"))
+  for box in tab.bounding_boxes(css(".edge")) { expect box.x >= 0.0 and box.x + box.width <= 390.0 }
+}
+
+const won = "The harvest is in, just ahead of the rain."
+
+test "a clean harvest wins gold, is remembered, and leads to the next field" {
+  tab = open("/")
+  cut(tab, [:north, :east, :west, :south, :south, :north])
+  expect message(tab) == won
+  expect tab.texts(css(".award")) == ["Gold, for never a wrong turn"]
+  tab.click("Next field")
+  expect tab.is_visible("2. Puddle Lane")
+  tab.click("Fields")
+  expect tab.texts(css(".won")) == ["gold"]
+}
+
+test "a solved field replays by itself, and again when asked" {
+  tab = open("/")
+  cut(tab, [:north, :east, :west, :south, :south])
+  wait(4s)
+  cut(tab, [:north])
+  wait(2s)
+  expect painted_crop(tab).ends_with("####")
+  wait(4s)
+  expect not painted_crop(tab).ends_with("####")
+  tab.click("Replay")
+  wait(250ms)
+  expect painted_crop(tab).ends_with("#### #### ####")
+  expect tab.texts(css("[aria-current=step] .turn")) == ["1"]
+}
+
+test "a strip taken back costs the gold even after a reload, until the field is played again" {
+  tab = open("/")
+  cut(tab, [:north])
+  tab.click("Take back")
+  tab.reload()
+  cut(tab, [:north, :east, :west, :south, :south, :north])
+  expect tab.texts(css(".award")) == ["Silver, for needing no hints"]
+  tab.click("Play again")
+  cut(tab, [:north, :east, :west, :south, :south, :north])
+  expect tab.texts(css(".award")) == ["Gold, for never a wrong turn"]
+}
+
+test "a field isn't won until its smudge is right" {
+  set = Field.season(:thumb).puzzle()
+  cell = set.clues.smudges()[0]
+  right = set.answer.yields.at(cell) else panic("an answer has every yield")
+  tab = open("/?field=4")
+  tab.press("5")
+  expect message(tab) == "Choose a smudge first."
+  point_at(tab, F64(cell.column) + 0.5, F64(cell.row) + 0.5)
+  tab.pointer_down()
+  tab.pointer_up()
+  tab.press("{right % 9 + 1}")
+  cut(tab, [:north, :east, :west, :south, :west, :west])
+  expect tab.count(css(".ticket.wrong")) == 1
+  tab.click("Rub out")
+  expect message(tab) == "Every strip is drawn. Now restore the yield at {words.cell_name(cell)}."
+  tab.click(css(".digit", text: "{right}"))
+  expect message(tab) == won
+}
+
+test "a hint first undoes a wrong turn" {
+  tab = open("/?field=2")
+  cut(tab, [:north])
+  tab.click("Hint")
+  expect strips(tab).is_empty()
+  tab.click("Hint")
+  expect message(tab) == "Pass 1 took the south edge." and strips(tab) == ["A4–D4"]
+}
+
+test "a hint for each of six strips and one smudge wins bronze" {
+  tab = open("/?field=4")
+  for _ in 0..7 { tab.click("Hint") }
+  expect tab.texts(css(".award")) == ["Bronze, with a little help"]
 }

@@ -26,8 +26,23 @@
 .tools button:not(.primary) { background: var(--slate); }
 .tools button:not(.primary):enabled:hover { background: #303c53; }
 
+.keypad { display: grid; gap: 6px; width: 25rem; max-width: 100%; }
+.keypad > div { display: flex; justify-content: center; gap: 4px; }
+.keypad button { flex: 1; min-width: 0; padding: 0; white-space: nowrap; touch-action: manipulation; }
+.smudge { max-width: 5rem; height: 30px; min-height: 0; font-size: 0.85rem; }
+.smudge[aria-pressed="true"] { background: #8fe3ff; color: #10222c; }
+.digit { height: 40px; background: var(--paper); color: var(--ink); font-size: 1.1rem; font-weight: 700; }
+
+.award { display: flex; align-items: center; gap: 8px; margin: 0; color: var(--ribbon); font-weight: 700; }
+.award :global(svg) { width: 44px; height: 44px; }
+
+@media (width < 1040px) {
+  .desk { flex-direction: column; }
+  [role="status"] { align-content: center; min-height: 3lh; }
+}
+
 @media (width < 760px) {
-  .desk { flex-direction: column; min-height: 0; padding: 8px 10px; }
-  [role="status"] { align-content: center; min-height: 3lh; font-size: 0.9rem; text-align: center; }
+  .desk { min-height: 0; padding: 8px 10px; }
+  [role="status"] { font-size: 0.9rem; text-align: center; }
   .tools button { flex-direction: row; min-height: 44px; }
 }

@@ -44,3 +44,13 @@ test "a finger cuts, unless it's interrupted or joined by another" {
   if ending == "interrupted" { tab.cancel_touch() } else { tab.finger_up() }
   expect strips(tab).size == if ending == "lifted" { 1 } else { 0 }
 }
+
+test "a drag is dropped if a key cuts the crop under it" {
+  tab = open("/")
+  point_at(tab, 3.5, 1.5)
+  tab.pointer_down()
+  point_at(tab, 3.5, 3.5)
+  tab.press("up")
+  tab.pointer_up()
+  expect strips(tab) == ["A1–D1"]
+}

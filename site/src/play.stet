@@ -1,59 +1,134 @@
 // The game that's being played.
+import router
+import storage
+import ./playback
 import ./rules/board { Board }
-import ./rules/farm { Field }
+import ./rules/farm { Field, SeasonField }
+import ./rules/grid { Yield }
+import ./rules/hints
 import ./rules/plot { Cell, Edge }
-import ./rules/timeline { ticks_per_pass }
+import ./rules/progress { Attempt, Progress, Ribbon }
 import ./words
 
+live saved = storage.slot("progress", Progress {})
+pub live ribbons = @saved.value.ribbons
+
+live address_key = router.query("field") else ""
+
 pub var field = Field.season(:paddock)
-pub var board = Board(@field.puzzle().clues)
+var puzzle = @field.puzzle()
+pub var board = Board(@puzzle.clues)
+pub live is_solved = @board.is_solved()
+
+// The best ribbon that this attempt can still win.
+pub var ribbon = Ribbon.gold
+
+// The smudge that a digit would be written on.
+pub var chosen: Cell? = none
 
 // An answer to the player's last move, which is shown in place of the usual advice.
 var remark: Text? = none
 
-// How far the picture has got. It follows the board, so that no move has to wait for a combine.
-pub var playhead = 0
-live last_tick = timeline.end(@board)
-
 pub live message = @remark else words.advice(@board)
+
+pub live first_unsolved =
+  SeasonField.all.first_where(one => not @ribbons.has(Field.season(one).key()))
+
+task follow_address {
+  restart on @address_key
+
+  named = Field.from_key(@address_key)
+  open(named else Field.season(@first_unsolved else SeasonField.paddock))
+  if named is none and not @address_key.is_empty() {
+    @remark = "That link names no field, so here is one from the season."
+  }
+}
+
+fn open(wanted: Field) {
+  attempt = @saved.value.attempts.get(wanted.key()) else Attempt {}
+  @field = wanted
+  @puzzle = wanted.puzzle()
+  @board = attempt.resume(@puzzle.clues)
+  @ribbon = attempt.ribbon
+  @remark = none
+  choose_unsettled()
+  playback.jump_to_end(@board)
+}
 
 pub fn cut(edge: Edge) {
   if @board.is_cleared() { return }
   match @board.cut(edge) {
     some(objection) => @remark = words.refusal(@board, edge, objection)
-    none => settle()
+    none => {
+      choose_unsettled()
+      settle()
+    }
   }
 }
 
 // Answers a tap or a line that cuts nothing.
 pub fn point_out(cell: Cell) {
-  if @board.standing().has(cell) {
+  if @is_solved { return }
+  if @board.clues.smudges().has(cell) {
+    @chosen = cell
+    @remark = none
+  } else if @board.standing().has(cell) {
     @remark = "To cut a strip, drag along an outer row or column of the wheat."
   }
 }
 
+pub fn pencil(amount: Yield?) {
+  if @is_solved or @board.clues.smudges().is_empty() { return }
+  cell = @chosen else {
+    @remark = "Choose a smudge first."
+    return
+  }
+
+  @board.pencil(cell, amount)
+  settle()
+}
+
 // Takes back every pass after the first `count`.
 pub fn rewind(count: Int) {
-  if not 0 <= count < @board.passes.size { return }
+  if @is_solved or not 0 <= count < @board.passes.size { return }
   @board.rewind(count)
+  if @ribbon == :gold { @ribbon = :silver }
+  choose_unsettled()
   settle()
 }
 
 pub fn take_back() { rewind(@board.passes.size - 1) }
 
+pub fn play_again() {
+  @board = Board(@puzzle.clues)
+  @ribbon = :gold
+  settle()
+}
+
+pub fn take_hint() {
+  hint = hints.next_hint(@board, @puzzle.answer) else return
+  said = words.hint_given(@board, hint)
+  @ribbon = :bronze
+  match hint {
+    :rewind(count) => rewind(count)
+    :cut(edge) => cut(edge)
+    :pencil(cell, amount) => {
+      @chosen = cell
+      pencil(amount)
+    }
+  }
+
+  if not @is_solved { @remark = said }
+}
+
+fn choose_unsettled() { @chosen = @board.unsettled_smudges().last() }
+
 // Brings everything else into line with a board that has changed.
 fn settle() {
   @remark = none
-  @playhead = min(@playhead, @last_tick)
-}
+  if @is_solved { @chosen = none }
+  playback.follow(@board)
 
-// Moves the picture on by a frame. The further behind the board it is, the faster it goes.
-pub fn advance(milliseconds: F64, is_calm: Bool) {
-  behind = @last_tick - @playhead
-  speed = 0.8 + 0.5 * F64(behind) / F64(ticks_per_pass)
-  @playhead += if is_calm {
-    behind
-  } else {
-    (milliseconds * speed).ceil().to_int_clamped(0, behind)
-  }
+  (key, attempt, is_won) = (@field.key(), Attempt.of(@board, @ribbon), @is_solved)
+  @saved.change(it => it.record(key, attempt, is_won))
 }

@@ -3,6 +3,7 @@ import browser
 import ./edges { EdgeButtons }
 import ./gesture
 import ./play
+import ./playback
 import ./scene/layout { Layout }
 import ./scene/picture { Scene }
 import ./words
@@ -22,7 +23,7 @@ fn animate(canvas: HTMLCanvasElement) {
   loop {
     now = await Window.next_frame()
     is_calm = Window.matches_media("(prefers-reduced-motion: reduce)")
-    play.advance(min(now - last_frame, longest_frame_ms), is_calm)
+    playback.advance(play.board, min(now - last_frame, longest_frame_ms), is_calm)
     last_frame = now
 
     seconds = if is_calm { 0.0 } else { now / 1000.0 }
@@ -30,7 +31,8 @@ fn animate(canvas: HTMLCanvasElement) {
     pen.set_transform(ratio, 0, 0, ratio, 0, 0)
     picture.paint(pen, @fit, Scene {
       board: play.board,
-      playhead: play.playhead,
+      playhead: playback.playhead,
+      chosen: play.chosen,
       aim: gesture.aim,
       line: gesture.line,
       seconds,

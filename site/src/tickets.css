@@ -58,7 +58,16 @@ li { margin: 0; }
   font-size: 0.8rem;
 }
 
+.lesson {
+  margin: 18px 0 0;
+  padding-left: 12px;
+  border-left: 3px solid var(--wheat);
+  color: var(--paper);
+  font-size: 0.95rem;
+}
+
 @media (width < 760px) {
+  .lesson { margin-top: 10px; font-size: 0.8rem; }
   .tickets { padding: 8px; overflow: visible; }
   h2, .long { position: absolute; width: 1px; height: 1px; overflow: hidden; clip-path: inset(50%); }
   ol { display: flex; flex-wrap: wrap; justify-content: center; gap: 6px; }

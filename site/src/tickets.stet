@@ -1,6 +1,7 @@
 // The weighbridge's tickets, one for each pass, with the storm's moves marked between them.
 import icons { Icon }
 import ./play
+import ./playback
 import ./rules/board { Board }
 import ./rules/clues { Clues }
 import ./words
@@ -11,7 +12,11 @@ pub view Tickets() {
     <ol>
       for turn in 0..play.board.clues.loads.size {
         <li>
-          <Ticket board={play.board} turn={turn} is_current={turn == play.board.passes.size}/>
+          <Ticket
+            board={play.board}
+            turn={turn}
+            is_current={turn == (playback.replayed_turn else play.board.passes.size)}
+          />
           if column_rained_on(play.board.clues, turn + 1) is some(column) {
             <p class="rain">
               <Icon name={icons.cloud_rain}/>
@@ -23,6 +28,9 @@ pub view Tickets() {
         </li>
       }
     </ol>
+    if play.field is :season(one) and words.lesson(one) is some(lesson) {
+      <p class="lesson">{lesson}</p>
+    }
   </section>
 }
 
@@ -35,14 +43,15 @@ fn column_rained_on(clues: Clues, done: Int) -> Int? {
 view Ticket(board: Board, turn: Int, is_current: Bool) {
   ticket = board.clues.loads.get(turn) else return
   tally = board.tally(turn)
+  can_rewind = tally != :uncut and not play.is_solved
 
   <button
     class="ticket plain"
     class.drawn={tally != :uncut}
     class.wrong={tally is :disagrees(_)}
     aria-current={if is_current { "step" }}
-    title={if tally != :uncut { "Take back this pass and those after it" }}
-    disabled={tally == :uncut}
+    title={if can_rewind { "Take back this pass and those after it" }}
+    disabled={not can_rewind}
     on.click={play.rewind(turn)}
   >
     <span class="turn">"{turn + 1}"</span>

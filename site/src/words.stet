@@ -1,7 +1,10 @@
 // What the page says about a board.
 import ./rules/board { Board }
+import ./rules/farm { SeasonField }
 import ./rules/grid { greatest_yield, least_yield }
+import ./rules/hints { Hint }
 import ./rules/plot { Cell, Edge, Plot }
+import ./rules/progress { Ribbon }
 import ./rules/solver { Objection }
 
 pub fn column_name(column: Int) -> Text { "{Char(u8('A' + column))}" }
@@ -25,7 +28,18 @@ pub fn edge_total(board: Board, edge: Edge) -> Text {
 // What to do next.
 pub fn advice(board: Board) -> Text {
   turn = board.passes.size
-  if board.is_cleared() { return "The harvest is in." }
+  if board.is_solved() { return "The harvest is in, just ahead of the rain." }
+  for earlier in 0..turn {
+    if board.tally(earlier) is :disagrees(total) and board.clues.loads[earlier] is some(weight) {
+      return "Strip {earlier + 1} now adds up to {total}, but its ticket says {weight}."
+    }
+  }
+
+  if board.is_cleared() {
+    blanks = board.unsettled_smudges().map(cell_name).join(", ")
+    return "Every strip is drawn. Now restore the yield at {blanks}."
+  }
+
   if board.is_stuck() {
     return "No edge fits pass {turn + 1}, so an earlier strip is wrong. Take one back."
   }
@@ -66,6 +80,35 @@ fn edge_weight(board: Board, edge: Edge) -> Text {
     "{total}"
   } else {
     "{total + gaps * least_yield} to {total + gaps * greatest_yield}"
+  }
+}
+
+// What a hint is about to do to this board.
+pub fn hint_given(board: Board, hint: Hint) -> Text {
+  match hint {
+    :rewind(count) => "Pass {count + 1} was the first wrong turn, so the wheat is back from there."
+    :cut(edge) => "Pass {board.passes.size + 1} took the {edge.name} edge."
+    :pencil(cell, amount) => "{cell_name(cell)} has to be {amount} to make up its strip's load."
+  }
+}
+
+pub table award(ribbon: Ribbon) -> Str {
+  :gold   => "Gold, for never a wrong turn"
+  :silver => "Silver, for needing no hints"
+  :bronze => "Bronze, with a little help"
+}
+
+pub fn lesson(field: SeasonField) -> Text? {
+  match field {
+    :paddock => "Combines cleared this field one edge at a time, and each load was weighed. "
+      + "Find the edge that adds up to the ticket, and drag along it or press its button."
+    :puddle => "Rain has washed out the first weight. Look at the next ticket: "
+      + "which cut would leave an edge that weighs that much?"
+    :squall => "This storm moves every two passes. A column has to be gone before "
+      + "the rain reaches it, and that's a clue as good as any weight."
+    :thumb => "A smudge hides a yield from 1 to 9. Once you've cut its strip, "
+      + "the ticket tells you what it must have been."
+    else => none
   }
 }
 

@@ -88,3 +88,14 @@ pub fn Board.tally(self, turn: Int) -> Tally {
   total = @yields.total(cells)
   if (@clues.loads[turn] else total) == total { :agrees(total) } else { :disagrees(total) }
 }
+
+// The smudges in cut strips that are blank or don't make up their loads, in the order of cutting.
+pub fn Board.unsettled_smudges(self) -> List<Cell> {
+  var cells = List<Cell>()
+  for turn, pass in @passes {
+    if @tally(turn) is :agrees(_) { continue }
+    cells.append(pass.strip().cells().filter(cell => @clues.printed.at(cell) is none))
+  }
+
+  cells
+}

@@ -3,6 +3,7 @@ import browser
 import math { tau }
 import ../rules/board { Board }
 import ../rules/clues { Clues }
+import ../rules/grid { Yield }
 import ../rules/plot { Cell, Plot }
 import ../words
 import ./brush { Pen, noise }
@@ -10,6 +11,7 @@ import ./layout { Area, Layout, Point, tile }
 import ./stroke { Stroke }
 
 const ink = "#3d2708"
+const pencil = "#8fe3ff"
 const chalk = "#fdf6e0"
 
 // The letters of the columns, and the numbers of the rows.
@@ -74,12 +76,17 @@ pub fn paint_yields(pen: Pen, board: Board, unmown: [Cell]) {
     (color, size) = if unmown.has(cell) { (ink, 48.0) } else { (chalk, 38.0) }
     match board.clues.printed.at(cell) {
       some(amount) => brush.write(pen, color, "{amount}", layout.middle_of(cell), size)
-      none => paint_smudge(pen, cell)
+      none => paint_smudge(pen, cell, board.yields.at(cell))
     }
   }
 }
 
-fn paint_smudge(pen: Pen, cell: Cell) {
+pub fn paint_choice(pen: Pen, cell: Cell) {
+  at = layout.middle_of(cell)
+  brush.lines(pen, pencil, 5.0, () => brush.add_circle(pen, at.x, at.y, 36.0))
+}
+
+fn paint_smudge(pen: Pen, cell: Cell, written: Yield?) {
   at = layout.middle_of(cell)
   salt = cell.row * 9 + cell.column
   pen.fill_style = "#33261f"
@@ -93,5 +100,8 @@ fn paint_smudge(pen: Pen, cell: Cell) {
   }
 
   pen.fill()
-  brush.write(pen, "#c9b79c", "?", at, 42.0)
+  match written {
+    some(amount) => brush.write(pen, pencil, "{amount}", at, 44.0)
+    none => brush.write(pen, "#c9b79c", "?", at, 42.0)
+  }
 }

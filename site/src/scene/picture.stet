@@ -13,7 +13,14 @@ import ./stroke { Stroke }
 import ./weather { Weather }
 
 // All that one frame shows. `seconds` moves the wind and the weather.
-pub data Scene { board: Board, playhead: Int, aim: Edge?, line: Stroke?, seconds: F64 }
+pub data Scene {
+  board: Board,
+  playhead: Int,
+  chosen: Cell?,
+  aim: Edge?,
+  line: Stroke?,
+  seconds: F64,
+}
 
 // How many of the board's passes the combine has finished by now.
 fn Scene.finished(self) -> Int {
@@ -70,6 +77,7 @@ pub fn paint(pen: Pen, view: Layout, scene: Scene) {
   if scene.line is some(line) and not line.is_tap() { marks.paint_line(pen, line) }
   marks.paint_yields(pen, scene.board, scene.unmown())
   for turn in 0..scene.finished() { marks.paint_strip(pen, scene.board, turn) }
+  if scene.chosen is some(cell) { marks.paint_choice(pen, cell) }
   if scene.drive() is some(drive) { combine.paint(pen, drive) }
   pen.restore()
 }

@@ -1,0 +1,6 @@
+.fields { display: grid; grid-template-columns: repeat(auto-fill, minmax(8.5rem, 1fr)); gap: 6px; }
+.pairs { grid-template-columns: 1fr 1fr; }
+.field { flex-direction: column; align-items: start; gap: 2px; height: auto; padding: 9px; }
+.field b { font-size: 0.82rem; }
+.field[aria-current] { border-color: var(--wheat); }
+.won { display: flex; align-items: center; gap: 4px; color: var(--ribbon); }

@@ -1,0 +1,50 @@
+// The dialog in which a field is chosen.
+import icons { Icon }
+import locale
+import router
+import widgets/dialog
+import ./play
+import ./rules/farm { Acreage, Field, SeasonField, Seed, seed_count }
+
+pub fn visit(field: Field) { router.push("?field={field.key()}") }
+
+pub view Picker(on.close) {
+  fn choose(field: Field) {
+    visit(field)
+    on.close()
+  }
+
+  fn choose_today() {
+    if locale.local_date(Clock.now()) is some(today) { choose(:daily(today)) }
+  }
+
+  <dialog.Dialog aria-label="Choose a field" on.close={on.close()}>
+    <h2>"The season"</h2>
+    <div class="fields">
+      for one in SeasonField.all {
+        <button
+          class="field"
+          aria-current={if play.field == Field.season(one) { "true" }}
+          on.click={choose(:season(one))}
+        >
+          <b>{Field.season(one).title()}</b>
+          match play.ribbons.get(Field.season(one).key()) {
+            some(won) => <small class="won {won.name}"><Icon name={icons.award}/>{won.name}</small>
+            none => <small>"{one.columns} × {one.rows}"</small>
+          }
+        </button>
+      }
+    </div>
+    <h2>"Further afield"</h2>
+    <div class="fields pairs">
+      <button on.click={choose_today()}>"Field of the day"</button>
+      for acreage in Acreage.all {
+        <button on.click={choose(:wild(acreage, Seed(Random.below(seed_count))))}>
+          "New {acreage.name} field"
+        </button>
+      }
+    </div>
+    <p class="muted">"To share a field, send the page's address."</p>
+    <button on.click={on.close()}>"Close"</button>
+  </dialog.Dialog>
+}

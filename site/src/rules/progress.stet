@@ -1,0 +1,49 @@
+// How well a field has gone, and the form in which that's saved.
+import json { Json }
+import ./board { Board }
+import ./clues { Clues }
+import ./grid { Yield }
+import ./plot { Edge }
+
+pub type Ribbon = bronze | silver | gold
+pub Ribbon is Json
+
+// One try at a field. `ribbon` is the best that it can still win. `edges` has the names of the
+// passes' edges, and `pencil` has a yield for each smudge in reading order, or 0 for a blank.
+pub data Attempt { edges: List<Text> = [], pencil: List<Int> = [], ribbon: Ribbon = :gold }
+pub Attempt is Json
+
+// Both maps go by a field's key.
+pub data Progress { attempts: Map<Text, Attempt> = Map(), ribbons: Map<Text, Ribbon> = Map() }
+pub Progress is Json
+
+pub fn Attempt.of(board: Board, ribbon: Ribbon) -> Attempt {
+  var attempt = Attempt { ribbon }
+  for pass in board.passes { attempt.edges.push("{pass.edge.name}") }
+  for cell in board.clues.smudges() { attempt.pencil.push(board.yields.at(cell) else 0) }
+
+  attempt
+}
+
+// Saved text may have been edited, so it's played through the rules as far as they allow.
+pub fn Attempt.resume(self, clues: Clues) -> Board {
+  var resumed = Board(clues)
+  for name in @edges {
+    edge = Edge.from_name(name) else break
+    if resumed.is_cleared() { break }
+    if resumed.cut(edge) is not none { break }
+  }
+
+  for index, cell in clues.smudges() {
+    if @pencil.get(index) is some(amount) { resumed.pencil(cell, Yield.of(amount)) }
+  }
+
+  resumed
+}
+
+// A field keeps the best ribbon that it has ever won.
+pub fn Progress.record(edit self, key: Str, attempt: Attempt, is_solved: Bool) {
+  @attempts[key] = attempt
+  best = @ribbons.get(key) else Ribbon.bronze
+  if is_solved and Int(attempt.ribbon) >= Int(best) { @ribbons[key] = attempt.ribbon }
+}

@@ -1,0 +1,16 @@
+import ./samples { clues_of }
+
+test "a damaged save is kept only as far as it follows the rules" {
+  saved = Attempt { edges: ["east", each("up", "north"), "west"], pencil: [each(-1, 10), 4] }
+  resumed = saved.resume(clues_of("12? 456", [9, none, 2, 5], pace: 2))
+  expect Attempt.of(resumed, :gold) == Attempt { edges: ["east"], pencil: [0] }
+}
+
+test "only a solved field wins a ribbon, and a worse one doesn't replace it" {
+  var kept = Progress {}
+  kept.record("1", Attempt {}, false)
+  expect not kept.ribbons.has("1")
+  kept.record("1", Attempt { ribbon: :silver }, true)
+  kept.record("1", Attempt { ribbon: :bronze }, true)
+  expect kept.ribbons["1"] == :silver
+}
