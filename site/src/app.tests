@@ -27,6 +27,14 @@ test "each field keeps its own strips, through Back and a reload" {
   expect strips(tab) == ["A1–D1"]
 }
 
+test "the bare address leads to the first unsolved field, and then names it" {
+  tab = open("/")
+  expect tab.address() == "/?field=1"
+  cut(tab, [:north, :east, :west, :south, :south, :north])
+  tab.visit("/")
+  expect tab.address() == "/?field=2"
+}
+
 test "two tabs don't lose each other's fields" {
   (one, other) = (open("/?field=1"), open("/?field=2"))
   cut(one, [:north])

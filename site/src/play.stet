@@ -39,7 +39,10 @@ task follow_address {
 
   named = Field.from_key(@address_key)
   open(named else Field.season(@first_unsolved else SeasonField.paddock))
-  if named is none and not @address_key.is_empty() {
+  if @address_key.is_empty() {
+    // The address has to name the field, or a friend who's sent it would get their own next one.
+    router.replace("?field={@field.key()}")
+  } else if named is none {
     @remark = "That link names no field, so here is one from the season."
   }
 }
