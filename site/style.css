@@ -47,6 +47,18 @@
   gap: 0 18px;
 }
 
+dialog {
+  background: var(--slate);
+}
+
+.game > header button,
+dialog button:not(.primary),
+.smudge[aria-pressed="false"] {
+  background: #323e56;
+
+  &:hover { background: #3f4e6b; }
+}
+
 h1 {
   color: var(--wheat);
   font-size: 1.8rem;

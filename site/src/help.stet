@@ -44,6 +44,7 @@ pub view Help(on.close) {
       <li>
         "The storm moves east every few passes. A column has to be gone before it's rained on."
       </li>
+      <li>"A blue tag under a column gives the last pass that finds it dry."</li>
       <li>"A smudge hides a yield from 1 to 9. Tap it, and then press or type the digit."</li>
     </ul>
     <p>
