@@ -22,9 +22,22 @@ pub fn Plot.has(self, cell: Cell) -> Bool {
 pub fn Plot.cells(self) -> List<Cell> {
   claim every cell: Cell { result.has(cell) == @has(cell) }
 
+  // No cell is listed twice, so none counts twice in a load.
+  claim every later in 0..result.size {
+    every earlier in 0..later { result[earlier] != result[later] }
+  }
+
   var cells = List<Cell>()
   for row in @top..@bottom {
-    for column in @left..@right { cells.push(Cell { row, column }) }
+    invariant every listed in cells { listed.row < row }
+
+    for column in @left..@right {
+      invariant every listed in cells {
+        listed.row < row or (listed.row == row and listed.column < column)
+      }
+
+      cells.push(Cell { row, column })
+    }
   }
 
   cells
