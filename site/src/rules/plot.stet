@@ -31,13 +31,7 @@ pub fn Plot.cells(self) -> List<Cell> {
   for row in @top..@bottom {
     invariant every listed in cells { listed.row < row }
 
-    for column in @left..@right {
-      invariant every listed in cells {
-        listed.row < row or (listed.row == row and listed.column < column)
-      }
-
-      cells.push(Cell { row, column })
-    }
+    for column in @left..@right { cells.push(Cell { row, column }) }
   }
 
   cells

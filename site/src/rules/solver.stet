@@ -81,10 +81,7 @@ pub fn finish(clues: Clues, turn: Int, standing: Plot) -> List<Pass>? {
   }
 
   prove every answer: Answer { not leads_to(clues, answer, turn, standing) } by {
-    if leads_to(clues, answer, turn, standing) {
-      allows_true_pass(clues, answer, turn)
-      prove leads_to(clues, answer, turn + 1, answer.passes[turn].rest())
-    }
+    if leads_to(clues, answer, turn, standing) { allows_true_pass(clues, answer, turn) }
   }
 
   none
@@ -104,10 +101,7 @@ pub fn rival(clues: Clues, turn: Int, taken: Pass) -> List<Pass>? {
   prove every answer: Answer {
     if leads_to(clues, answer, turn, taken.standing) { answer.passes[turn] == taken }
   } by {
-    if leads_to(clues, answer, turn, taken.standing) {
-      allows_true_pass(clues, answer, turn)
-      prove leads_to(clues, answer, turn + 1, answer.passes[turn].rest())
-    }
+    if leads_to(clues, answer, turn, taken.standing) { allows_true_pass(clues, answer, turn) }
   }
 
   none
@@ -126,8 +120,5 @@ pub proof fn forced_passes_agree(clues: Clues, known: Answer, other: Answer, cou
   require every turn, pass in known.passes { is_forced(clues, turn, pass) }
   claim every turn in 0..count { other.passes[turn] == known.passes[turn] }
 
-  if count > 0 {
-    forced_passes_agree(clues, known, other, count - 1)
-    prove leads_to(clues, other, count - 1, known.passes[count - 1].standing)
-  }
+  if count > 0 { forced_passes_agree(clues, known, other, count - 1) }
 }
