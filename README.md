@@ -47,7 +47,8 @@ These are claims in site/src/rules. They hold for calls that return, and don't r
   fields are compared with a brute-force search.
 - Hints, ribbons, saving and addresses.
 - The page: dragging, touch, keys, the figures on the tickets and buttons, and the wheat, digits and
-  rain, which are read back from the canvas's pixels. The scenery has only been looked at.
+  rain, which are read back from the canvas's pixels. The scenery, and the painted smudges and
+  tags, have only been looked at.
 
 ## The code
 
