@@ -1,4 +1,4 @@
-import test_tabs { css, open_tab, wait }
+import test_tabs { css, open_blank_tab, open_tab, wait }
 import ./helpers { cut, message, open, painted_crop, point_at, strips }
 import ./rules/farm { Field }
 import ./words
@@ -51,6 +51,39 @@ test "a bad link is explained, and the day's field goes by the date" {
   tab.click("Fields")
   tab.click("Field of the day")
   expect tab.is_visible("Field of the day, 2027-03-01")
+}
+
+// The page sets its puzzles in JavaScript, and farm.tests pins them in native code.
+test "a link gives the browser the puzzle that's pinned for it" {
+  tab = open("/?field=small-99999")
+  expect tab.is_visible("A small field, no. 99999")
+  expect tab.name_of(css("canvas"))
+    == "Standing from A1, row by row: 4 4 7 7 9; smudge 3 8 9 9; 6 9 5 9 8; 6 smudge 2 9 9."
+  expect tab.texts(css(".load")) == ["35", "?", "20", "16", "?", "23"]
+  tab.visit("/?field=2027-03-01")
+  expect tab.texts(css(".load")) == ["19", "29", "?", "19", "?", "25", "25"]
+}
+
+test "the day's field goes by the player's own calendar" {
+  tab = open_blank_tab()
+  tab.set_time_zone("Pacific/Honolulu")
+  tab.visit("/")
+  tab.click("Fields")
+  tab.click("Field of the day")
+  expect tab.address() == "/?field=2027-02-28"
+}
+
+test "a new field has the size that was asked for, and an address that brings it back" {
+  tab = open("/")
+  tab.click("Fields")
+  tab.click("New vast field")
+  (first, crop) = (tab.address(), tab.name_of(css("canvas")))
+  expect first.starts_with("/?field=vast-")
+  tab.click("Fields")
+  tab.click("New vast field")
+  expect tab.name_of(css("canvas")) != crop
+  tab.visit(first)
+  expect tab.name_of(css("canvas")) == crop
 }
 
 test "the keys cut and take back, but not from behind a dialog" {

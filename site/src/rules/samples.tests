@@ -34,3 +34,15 @@ pub fn passes_of(field: Plot, edges: [Edge]) -> List<Pass> {
 pub fn answer_of(rows: Str, edges: [Edge]) -> Answer {
   Answer { passes: passes_of(clues_of(rows, []).field, edges), yields: grid_of(rows) }
 }
+
+// All that a player is told, as in "12? 456 | 9 ? 2 5 | every 2".
+pub fn sketch(clues: Clues) -> Text {
+  var rows = List<Text>()
+  for row in 0..clues.field.bottom {
+    amounts = List.filled_by(clues.field.right, column => clues.printed.at(Cell { row, column }))
+    rows.push(amounts.map(amount => amount.map(n => "{n}") else "?").join(""))
+  }
+
+  loads = clues.loads.map(load => load.map(n => "{n}") else "?")
+  "{rows.join(" ")} | {loads.join(" ")} | every {clues.storm.pace}"
+}
