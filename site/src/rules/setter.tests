@@ -1,3 +1,4 @@
+import ./farm { Acreage, Field, SeasonField, Seed }
 import ./plot { Cell }
 import ./samples { answer_of, clues_of }
 
@@ -56,6 +57,73 @@ test "brute force finds one answer, and more if any weight is hidden" {
     fewer.loads[turn] = none
     expect load is none or answers_to(fewer) > 1
   }
+}
+
+// Trying every digit in every smudge at once is too slow for seven smudges. Strips share no cell,
+// so this model tries the digits strip by strip, and multiplies. It too only peels lists of cells.
+fn count_by_strips(clues: Clues, standing: [Cell], turn: Int) -> Int {
+  if turn == clues.loads.size {
+    return if standing.is_empty() { 1 } else { 0 }
+  }
+
+  (first, last) = (standing.first() else return 0, standing[standing.size - 1])
+  if (first.column + 1) * clues.storm.pace <= turn { return 0 }
+
+  var count = 0
+  for strip in Set.of([
+    standing.filter(cell => cell.row == first.row),
+    standing.filter(cell => cell.row == last.row),
+    standing.filter(cell => cell.column == first.column),
+    standing.filter(cell => cell.column == last.column),
+  ]) {
+    ways = count_fillings(clues, strip, clues.loads[turn])
+    if ways == 0 { continue }
+    count += ways * count_by_strips(clues, standing.filter(cell => not strip.has(cell)), turn + 1)
+  }
+
+  count
+}
+
+// In how many ways these cells' smudges can be filled so that they weigh this load.
+fn count_fillings(clues: Clues, cells: [Cell], load: Int?) -> Int {
+  cell = cells.first() else return if (load else 0) == 0 { 1 } else { 0 }
+  var count = 0
+  for digit in 1..=9 {
+    if (clues.printed.yields.get(cell) else digit) != digit { continue }
+    count += count_fillings(clues, cells[1..], load.map(weight => weight - digit))
+  }
+
+  count
+}
+
+fn answers_by_strips(clues: Clues) -> Int { count_by_strips(clues, clues.field.cells(), 0) }
+
+test "the two models count alike, however many weights are hidden" {
+  var clues = copy set_puzzle(small, each(0..10)).clues
+  for turn in 0..clues.loads.size {
+    expect answers_by_strips(clues) == answers_to(clues)
+    clues.loads[turn] = none
+  }
+}
+
+fn expect_fair(field: Field) {
+  clues = field.puzzle().clues
+  expect answers_by_strips(clues) == 1
+  for turn, load in clues.loads {
+    var fewer = copy clues
+    fewer.loads[turn] = none
+    expect load is none or answers_by_strips(fewer) > 1
+  }
+}
+
+test "each field of the season has one answer, and needs every weight that it shows" {
+  expect_fair(:season(SeasonField.all[each(0..12)]))
+}
+
+test "any linked field has one answer, and needs every weight" (field: Field) { expect_fair(field) }
+
+test "the first twenty fields of each size have one answer, and need every weight" {
+  expect_fair(:wild(Acreage.all[each(0..3)], Seed(each(0..20))))
 }
 
 // In this field, the north and west edges both weigh 6.
