@@ -37,6 +37,34 @@ test "a strip of the wrong weight, or one that's too late for the rain, is refus
   expect strips(tab) == ["A1–D1", "D2–D4"]
 }
 
+// Long Acre is 6921863 / 4?97?76 / 76?46?4 / 4646645, and its storm moves every two passes.
+test "an edge with a smudge shows its printed sum, and is refused with its range of weights" {
+  tab = open("/?field=7")
+  cut(tab, [:north, :west])
+  expect tab.texts(css(".edge b")) == ["29+??", "15", "31", "12+?"]
+  expect tab.name_of(css(".edge.west")) == "Cut the west edge, 12+?"
+  cut(tab, [:north])
+  expect message(tab) == "The north edge weighs 31 to 47, but ticket 3 says 18."
+}
+
+test "a ticket adds up its strip with the digit that's penciled in" {
+  tab = open("/?field=7")
+  cut(tab, [:north, :west, :west])
+  expect tab.texts(css(".drawn .tally")) == ["= 35 ✓", "= 15", "has a smudge"]
+  tab.press("7")
+  expect tab.texts(css(".drawn .tally")) == ["= 35 ✓", "= 15", "= 19 ✗"]
+  expect tab.texts(css(".smudge")) == ["B2: 7", "E2: ?", "C3: ?", "F3: ?"]
+  tab.press("6")
+  expect tab.texts(css(".drawn .tally")) == ["= 35 ✓", "= 15", "= 18 ✓"]
+}
+
+test "each move of the storm is marked after its own ticket" {
+  tab = open("/?field=7")
+  marks = List.filled_by(9, turn => tab.texts(css("li:nth-child({turn + 1}) .rain")).join(""))
+  columns = marks.map(mark => mark.replace("Rain reaches column ", ""))
+  expect columns == ["", "A", "", "B", "", "C", "", "D", ""]
+}
+
 test "passes are taken back singly, from a ticket, or all at once" {
   tab = open("/")
   cut(tab, [:north, :east, :west, :south])

@@ -1,12 +1,9 @@
-import ./samples { clues_of }
+import ./samples { board_of, clues_of }
 
 const smudge = Cell { row: 0, column: 2 }
 
 fn board_after(edges: [Edge]) -> Board {
-  var board = Board(clues_of("12? 456", [9, none, 2, 5], pace: 2))
-  for edge in edges { expect board.cut(edge) is none }
-
-  board
+  board_of(clues_of("12? 456", [9, none, 2, 5], pace: 2), edges)
 }
 
 test "a field is solved once the strips are drawn and the smudge is right" {

@@ -1,4 +1,5 @@
 // Small fields that were worked out by hand, for the tests to share.
+import ./board { Board }
 import ./clues { Answer, Clues }
 import ./grid { Grid, Yield }
 import ./plot { Cell, Edge, Pass, Plot }
@@ -45,4 +46,12 @@ pub fn sketch(clues: Clues) -> Text {
 
   loads = clues.loads.map(load => load.map(n => "{n}") else "?")
   "{rows.join(" ")} | {loads.join(" ")} | every {clues.storm.pace}"
+}
+
+// A board on which these edges have been cut, none of which may be refused.
+pub fn board_of(clues: Clues, edges: [Edge]) -> Board {
+  var board = Board(clues)
+  for edge in edges { expect board.cut(edge) is none }
+
+  board
 }
