@@ -54,3 +54,22 @@ test "a drag is dropped if a key cuts the crop under it" {
   tab.pointer_up()
   expect strips(tab) == ["A1–D1"]
 }
+
+fn draw_line(tab: BrowserTab, from: (F64, F64), to: (F64, F64)) {
+  point_at(tab, from.0, from.1)
+  tab.pointer_down()
+  point_at(tab, to.0, to.1)
+  tab.pointer_up()
+}
+
+test "on a field of 4 rows and 7 columns, each edge can be dragged, and a smudge tapped" {
+  tab = open("/?field=7")
+  draw_line(tab, (6.5, 0.5), (4.5, 0.5))
+  draw_line(tab, (0.5, 1.5), (0.5, 3.5))
+  draw_line(tab, (1.5, 3.5), (1.5, 1.5))
+  draw_line(tab, (6.5, 1.5), (6.5, 3.5))
+  draw_line(tab, (2.5, 3.5), (5.5, 3.5))
+  expect strips(tab) == ["A1–G1", "A2–A4", "B2–B4", "G2–G4", "C4–F4"]
+  draw_line(tab, (5.5, 2.5), (5.5, 2.5))
+  expect tab.texts(css(".smudge[aria-pressed=true]")) == ["F3: ?"]
+}

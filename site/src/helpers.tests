@@ -1,5 +1,6 @@
 // Steps and questions that the page's tests share.
 import test_tabs { BrowserTab, TestColor, css, open_blank_tab, role, wait }
+import ./rules/farm { Field }
 import ./rules/plot { Edge, Plot }
 import ./scene/layout { Layout, Point, tile }
 
@@ -23,11 +24,20 @@ pub fn strips(tab: BrowserTab) -> List<Text> {
   tab.texts(css(".ticket .strip")).filter(name => not name.is_empty())
 }
 
-// The canvas's pixel for a place on a field of 4 by 4, in cells from its north-west corner.
-pub fn pixel_at(tab: BrowserTab, x: F64, y: F64) -> Point {
+// The rows and columns of the field that the tab's address names.
+fn plot_of(tab: BrowserTab) -> Plot {
+  key = tab.address().strip_prefix("/?field=") else panic("the address names a field")
+  (Field.from_key(key) else panic("there's no field {key}")).puzzle().clues.field
+}
+
+pub fn layout_of(tab: BrowserTab) -> Layout {
   canvas = tab.bounding_box(css("canvas"))
-  fit = Layout(Plot { top: 0, left: 0, bottom: 4, right: 4 }, canvas.width, canvas.height)
-  fit.to_pixels(Point { x: x * tile, y: y * tile })
+  Layout(plot_of(tab), canvas.width, canvas.height)
+}
+
+// The canvas's pixel for a place on the field, in cells from its north-west corner.
+pub fn pixel_at(tab: BrowserTab, x: F64, y: F64) -> Point {
+  layout_of(tab).to_pixels(Point { x: x * tile, y: y * tile })
 }
 
 pub fn color_at(tab: BrowserTab, x: F64, y: F64) -> TestColor {
@@ -35,11 +45,12 @@ pub fn color_at(tab: BrowserTab, x: F64, y: F64) -> TestColor {
   tab.color_at(css("canvas"), at.x, at.y)
 }
 
-// Reads a field of 4 by 4 back from the canvas, with # for wheat and a dot for anything else.
+// Reads the field back from the canvas, with # for wheat and a dot for anything else.
 pub fn painted_crop(tab: BrowserTab) -> Text {
-  var rows: List<Text> = ["", "", "", ""]
-  for row in 0..4 {
-    for column in 0..4 {
+  field = plot_of(tab)
+  var rows = List.filled(field.height(), Text(""))
+  for row in 0..field.height() {
+    for column in 0..field.width() {
       color = color_at(tab, F64(column) + 0.8, F64(row) + 0.8)
       rows[row] += if color.r > 190 and color.r > color.b + 60 { "#" } else { "." }
     }

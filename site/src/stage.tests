@@ -15,6 +15,14 @@ test "the picture loses the strips that are cut, and grows back those that are t
   expect painted_crop(tab) == ".... #### #### ####"
 }
 
+test "a field of 4 rows and 7 columns loses each of its four edges in the right place" {
+  tab = open("/?field=7")
+  expect painted_crop(tab) == "####### ####### ####### #######"
+  cut(tab, [:north, :west, :west, :east, :south])
+  wait(4s)
+  expect painted_crop(tab) == "....... ..####. ..####. ......."
+}
+
 test "wheat stands in front of the combine until it gets there" {
   tab = open("/")
   cut(tab, [:north])
@@ -46,6 +54,25 @@ test "the rain reaches column A after the third pass, and no sooner" {
   tab.click("Take back")
   wait(250ms)
   expect wet_columns(tab) == 0
+}
+
+test "on a wide field, the rain covers whole columns from the west" {
+  tab = open("/?field=7")
+  cut(tab, [:north, :west, :west, :east])
+  wait(4s)
+  for row in 0..4 {
+    colors = List.filled_by(7, column => color_at(tab, F64(column) + 0.75, F64(row) + 0.8))
+    expect colors.map(color => if color.b > color.r { "/" } else { "." }).join("") == "//....."
+  }
+}
+
+test "the edges' buttons stand outside their own sides of a wide field" {
+  tab = open("/?field=7")
+  canvas = tab.bounding_box(css("canvas"))
+  (first, last) = (pixel_at(tab, 0.0, 0.0), pixel_at(tab, 7.0, 4.0))
+  [north, east, south, west] = tab.bounding_boxes(css(".edge")) else panic("there are four edges")
+  expect north.y + north.height < canvas.y + first.y and south.y > canvas.y + last.y
+  expect west.x + west.width < canvas.x + first.x and east.x > canvas.x + last.x
 }
 
 // How red some pixels in the middle of a cell are.
