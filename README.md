@@ -16,7 +16,7 @@ It's written in Stet, whose pages are experimental. It has only been tried in Ch
 
     stet run --watch    # serves the page
     stet prove          # proves the claims
-    stet test           # runs the tests, which need Chromium
+    stet test           # runs the tests, which need Chromium and the font Liberation Sans
 
 ## The rules
 

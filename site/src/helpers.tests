@@ -30,9 +30,10 @@ fn plot_of(tab: BrowserTab) -> Plot {
   (Field.from_key(key) else panic("there's no field {key}")).puzzle().clues.field
 }
 
+// The page measures its canvas in whole pixels.
 pub fn layout_of(tab: BrowserTab) -> Layout {
   canvas = tab.bounding_box(css("canvas"))
-  Layout(plot_of(tab), canvas.width, canvas.height)
+  Layout(plot_of(tab), canvas.width.round(), canvas.height.round())
 }
 
 // The canvas's pixel for a place on the field, in cells from its north-west corner.
