@@ -15,6 +15,8 @@ pub type Board {
   claim @passes.size <= @clues.loads.size
   // It never rains on standing crop.
   claim every turn, pass in @passes { not @clues.storm.catches(pass.rest(), turn + 1) }
+  // No strip is one that would have been refused.
+  claim every turn, pass in @passes { solver.objection(@clues, turn, pass) is none }
   // Only a smudge can be written on.
   claim every cell, printed in @clues.printed.yields { @yields.at(cell) == printed }
 
@@ -42,7 +44,7 @@ pub fn Board.cut(edit self, edge: Edge) -> Objection? {
   claim (result is none)
     == old solver.options(@clues, @passes.size, @standing()).has(@standing().pass_along(edge))
   claim if result is none { @passes == old @passes + [wanted] } else { @passes == old @passes }
-  claim @clues == old @clues and @yields == old @yields
+  claim identical(@clues, old @clues) and identical(@yields, old @yields)
 
   pass = @standing().pass_along(edge)
   objection = solver.objection(@clues, @passes.size, pass)
@@ -55,16 +57,39 @@ pub fn Board.cut(edit self, edge: Edge) -> Objection? {
 // so it's rubbed out too.
 pub fn Board.rewind(edit self, count: Int) {
   require 0 <= count <= @passes.size
-  claim @passes == (old @passes)[..count]
+  claim @passes == (old @passes)[..count] and identical(@clues, old @clues)
+  claim every cell: Cell {
+    if @clues.is_smudge(cell) and any pass in (old @passes)[count..] { pass.strip().has(cell) } {
+      @yields.at(cell) is none
+    } else {
+      @yields.at(cell) == old @yields.at(cell)
+    }
+  }
 
   regrown = @passes[count..].flat_map(pass => pass.strip().cells())
-  for cell in regrown { @pencil(cell, none) }
+  for done, rubbed in regrown {
+    invariant every cell: Cell {
+      @yields.at(cell)
+        == if @clues.is_smudge(cell) and regrown[..done].has(cell) {
+          none
+        } else {
+          old @yields.at(cell)
+        }
+    }
+
+    @pencil(rubbed, none)
+  }
+
   @passes.truncate(count)
 }
 
 // Writes a yield on a smudge, or rubs it out. Any other cell is left alone.
 pub fn Board.pencil(edit self, cell: Cell, amount: Yield?) {
-  claim @passes == old @passes and @clues == old @clues
+  claim @passes == old @passes and identical(@clues, old @clues)
+  claim every other: Cell {
+    @yields.at(other)
+      == if other == cell and @clues.is_smudge(cell) { amount } else { old @yields.at(other) }
+  }
 
   if not @clues.field.has(cell) or @clues.printed.at(cell) is not none { return }
   match amount {
@@ -98,4 +123,43 @@ pub fn Board.unsettled_smudges(self) -> List<Cell> {
   }
 
   cells
+}
+
+// A player who has cleared the field wins just when every ticket agrees with its strip.
+pub proof fn wins_when_tickets_agree(board: Board) {
+  require board.passes.size > 0 and board.clues.field.left >= 0
+  require every turn in 0..board.passes.size { board.tally(turn) returns _ }
+  claim board.is_solved()
+    == (board.is_cleared()
+      and every turn in 0..board.passes.size { board.tally(turn) is :agrees(_) })
+
+  spec (clues, last) = (board.clues, board.passes.size - 1)
+  plot.strips_lie_inside(clues.field, board.passes)
+  prove solver.objection(clues, last, board.passes[last]) is none
+  if board.is_solved() {
+    prove every pass in board.passes { board.yields.gaps(pass.strip().cells()) == 0 }
+  }
+
+  if board.is_cleared() and every turn in 0..board.passes.size { board.tally(turn) is :agrees(_) } {
+    prove board.standing().is_empty() and board.passes.size == clues.loads.size
+    prove every turn, pass in board.passes { board.yields.gaps(pass.strip().cells()) == 0 } by {
+      prove board.tally(turn) is :agrees(_)
+    }
+
+    prove every cell in clues.field.cells() { board.yields.at(cell) is not none } by {
+      plot.cuts_once(clues.field, board.passes, board.passes.size, cell)
+      if board.passes.find_where(pass => pass.strip().has(cell)) is some(turn) {
+        prove board.passes[turn].strip().cells().has(cell)
+        prove board.yields.gaps(board.passes[turn].strip().cells()) == 0
+      }
+    }
+
+    prove board.yields.restores(clues.printed, clues.field.cells())
+    prove every turn, pass in board.passes { not clues.storm.catches(pass.standing, turn) }
+    prove every turn, pass in board.passes {
+      if clues.loads[turn] is some(load) { board.yields.total(pass.strip().cells()) == load }
+    } by {
+      prove board.tally(turn) is :agrees(_)
+    }
+  }
 }

@@ -10,8 +10,14 @@ pub data Clues { field: Plot, printed: Grid, loads: List<Int?>, storm: Storm }
 // An account of a harvest: the passes in order, and every yield.
 pub data Answer { passes: List<Pass>, yields: Grid }
 
+pub spec fn Clues.is_smudge(self, cell: Cell) -> Bool {
+  @field.has(cell) and @printed.at(cell) is none
+}
+
 // The smudged cells, in reading order.
 pub fn Clues.smudges(self) -> List<Cell> {
+  claim every cell: Cell { result.has(cell) == @is_smudge(cell) }
+
   @field.cells().filter(cell => @printed.at(cell) is none)
 }
 

@@ -47,3 +47,9 @@ pub proof fn weight_settles_gap(smudged: Grid, one: Grid, other: Grid, cells: [C
 
   if cells.size > 0 { weight_settles_gap(smudged, one, other, cells[1..]) }
 }
+
+// A strip's weight depends on its own cells alone.
+pub proof fn weighs_alike(one: Grid, other: Grid, cells: [Cell]) {
+  require every cell in cells { one.at(cell) == other.at(cell) }
+  claim one.total(cells) == other.total(cells)
+}

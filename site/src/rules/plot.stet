@@ -110,3 +110,14 @@ pub proof fn cuts_once(field: Plot, passes: [Pass], count: Int, cell: Cell) {
 
   if count > 0 { cuts_once(field, passes, count - 1, cell) }
 }
+
+pub proof fn strips_lie_inside(field: Plot, passes: [Pass]) {
+  require field.is_shaved_by(passes)
+  claim every turn, pass in passes {
+    every cell: Cell {
+      if pass.strip().has(cell) { field.has(cell) }
+    }
+  } by {
+    cuts_once(field, passes, turn, cell)
+  }
+}

@@ -11,9 +11,24 @@ pub type Puzzle { pub readonly clues: Clues, pub readonly answer: Answer }
     if @clues.accept(other) { are_alike(@clues, @answer, other) }
   }
 
-spec fn are_alike(clues: Clues, one: Answer, other: Answer) -> Bool {
+pub spec fn are_alike(clues: Clues, one: Answer, other: Answer) -> Bool {
   one.passes == other.passes
     and every cell in clues.field.cells() { one.yields.at(cell) == other.yields.at(cell) }
+}
+
+// The right strips and digits are taken as a win, and nothing else is.
+pub proof fn wins_just_with_the_answer(puzzle: Puzzle, other: Answer) {
+  claim puzzle.clues.accept(other) == are_alike(puzzle.clues, puzzle.answer, other)
+
+  spec (clues, known) = (puzzle.clues, puzzle.answer)
+  if are_alike(clues, known, other) {
+    plot.strips_lie_inside(clues.field, known.passes)
+    prove every pass in known.passes {
+      known.yields.total(pass.strip().cells()) == other.yields.total(pass.strip().cells())
+    } by {
+      grid.weighs_alike(known.yields, other.yields, pass.strip().cells())
+    }
+  }
 }
 
 // This is the only way to make a Puzzle. It gives none if the clues leave anything in doubt.
