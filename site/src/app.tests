@@ -176,3 +176,28 @@ test "a hint for each of six strips and one smudge wins bronze" {
   for _ in 0..7 { tab.click("Hint") }
   expect tab.texts(css(".award")) == ["Bronze, with a little help"]
 }
+
+test "a hint is remembered after a reload, and doesn't cost a gold that was won before" {
+  tab = open("/")
+  cut(tab, [:north, :east, :west, :south, :south, :north])
+  tab.click("Play again")
+  tab.click("Hint")
+  tab.reload()
+  cut(tab, [:east, :west, :south, :south, :north])
+  expect tab.texts(css(".award")) == ["Bronze, with a little help"]
+  tab.click("Fields")
+  expect tab.texts(css(".won")) == ["gold"]
+}
+
+test "a field that isn't finished has no ribbon, and a key can't undo one that is" {
+  tab = open("/?field=4")
+  cut(tab, [:north, :east, :west, :south, :west, :west])
+  tab.click("Fields")
+  expect tab.count(css(".won")) == 0
+  tab.click("Close")
+
+  // The east edge is D2 to D4, and weighs 14.
+  tab.press("9")
+  for key in ["z", "backspace", "1", "left"] { tab.press(key) }
+  expect message(tab) == won and tab.texts(css(".award")) == ["Gold, for never a wrong turn"]
+}

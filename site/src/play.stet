@@ -2,12 +2,11 @@
 import router
 import storage
 import ./playback
-import ./rules/board { Board }
 import ./rules/farm { Field, SeasonField }
+import ./rules/game { Game }
 import ./rules/grid { Yield }
-import ./rules/hints
 import ./rules/plot { Cell, Edge }
-import ./rules/progress { Attempt, Progress, Ribbon }
+import ./rules/progress { Attempt, Progress }
 import ./words
 
 live saved = storage.slot("progress", Progress {})
@@ -16,12 +15,12 @@ pub live ribbons = @saved.value.ribbons
 live address_key = router.query("field") else ""
 
 pub var field = Field.season(:paddock)
-var puzzle = @field.puzzle()
-pub var board = Board(@puzzle.clues)
+var game = Game(@field.puzzle())
+pub live board = @game.board
 pub live is_solved = @board.is_solved()
 
 // The best ribbon that this attempt can still win.
-pub var ribbon = Ribbon.gold
+pub live ribbon = @game.ribbon
 
 // The smudge that a digit would be written on.
 pub var chosen: Cell? = none
@@ -50,9 +49,7 @@ task follow_address {
 fn open(wanted: Field) {
   attempt = @saved.value.attempts.get(wanted.key()) else Attempt {}
   @field = wanted
-  @puzzle = wanted.puzzle()
-  @board = attempt.resume(@puzzle.clues)
-  @ribbon = attempt.ribbon
+  @game = Game(wanted.puzzle(), attempt: attempt)
   @remark = none
   choose_unsettled()
   playback.jump_to_end(@board)
@@ -60,7 +57,7 @@ fn open(wanted: Field) {
 
 pub fn cut(edge: Edge) {
   if @board.is_cleared() { return }
-  match @board.cut(edge) {
+  match @game.cut(edge) {
     some(objection) => @remark = words.refusal(@board, edge, objection)
     none => {
       choose_unsettled()
@@ -87,15 +84,13 @@ pub fn pencil(amount: Yield?) {
     return
   }
 
-  @board.pencil(cell, amount)
+  @game.pencil(cell, amount)
   settle()
 }
 
 // Takes back every pass after the first `count`.
 pub fn rewind(count: Int) {
-  if @is_solved or not 0 <= count < @board.passes.size { return }
-  @board.rewind(count)
-  if @ribbon == :gold { @ribbon = :silver }
+  if not @game.rewind(count) { return }
   choose_unsettled()
   settle()
 }
@@ -103,25 +98,16 @@ pub fn rewind(count: Int) {
 pub fn take_back() { rewind(@board.passes.size - 1) }
 
 pub fn play_again() {
-  @board = Board(@puzzle.clues)
-  @ribbon = :gold
+  @game.play_again()
   settle()
 }
 
 pub fn take_hint() {
-  hint = hints.next_hint(@board, @puzzle.answer) else return
-  said = words.hint_given(@board, hint)
-  @ribbon = :bronze
-  match hint {
-    :rewind(count) => rewind(count)
-    :cut(edge) => cut(edge)
-    :pencil(cell, amount) => {
-      @chosen = cell
-      pencil(amount)
-    }
-  }
-
-  if not @is_solved { @remark = said }
+  before = copy @board
+  hint = @game.take_hint() else return
+  if hint is :pencil(cell, _) { @chosen = cell } else { choose_unsettled() }
+  settle()
+  if not @is_solved { @remark = words.hint_given(before, hint) }
 }
 
 fn choose_unsettled() { @chosen = @board.unsettled_smudges().last() }
@@ -132,6 +118,6 @@ fn settle() {
   if @is_solved { @chosen = none }
   playback.follow(@board)
 
-  (key, attempt, is_won) = (@field.key(), Attempt.of(@board, @ribbon), @is_solved)
+  (key, attempt, is_won) = (@field.key(), @game.attempt(), @is_solved)
   @saved.change(it => it.record(key, attempt, is_won))
 }

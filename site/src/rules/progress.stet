@@ -27,6 +27,8 @@ pub fn Attempt.of(board: Board, ribbon: Ribbon) -> Attempt {
 
 // Saved text may have been edited, so it's played through the rules as far as they allow.
 pub fn Attempt.resume(self, clues: Clues) -> Board {
+  claim identical(result.clues, clues)
+
   var resumed = Board(clues)
   for name in @edges {
     edge = Edge.from_name(name) else break
@@ -43,7 +45,23 @@ pub fn Attempt.resume(self, clues: Clues) -> Board {
 
 // A field keeps the best ribbon that it has ever won.
 pub fn Progress.record(edit self, key: Str, attempt: Attempt, is_solved: Bool) {
+  spec held = old @ribbons.get(key)
+  claim @attempts.get(key) == attempt
+  claim @ribbons.get(key)
+    == if is_solved { some(better(held else :bronze, attempt.ribbon)) } else { held }
+
+  // No other field loses its work or its ribbon.
+  claim every other: Text {
+    other == key
+      or (@attempts.get(other) == old @attempts.get(other)
+        and @ribbons.get(other) == old @ribbons.get(other))
+  }
+
   @attempts[key] = attempt
   best = @ribbons.get(key) else Ribbon.bronze
   if is_solved and Int(attempt.ribbon) >= Int(best) { @ribbons[key] = attempt.ribbon }
+}
+
+spec fn better(one: Ribbon, other: Ribbon) -> Ribbon {
+  if one == :gold or other == :bronze { one } else { other }
 }
