@@ -1,6 +1,7 @@
 // One try at a puzzle: the board, and the best ribbon that it can still win. Every move goes
 // through here, so none can forget what it costs.
 import ./board { Board }
+import ./clues { Answer }
 import ./grid { Yield }
 import ./hints { Hint }
 import ./plot { Cell, Edge }
@@ -40,14 +41,28 @@ pub fn Game.attempt(self) -> Attempt {
 // Neither a strip nor a refusal costs anything.
 pub fn Game.cut(edit self, edge: Edge) -> Objection? {
   require not @board.is_cleared()
-  claim @ribbon == old @ribbon
+  spec wanted = old @board.standing().pass_along(edge)
+  claim @ribbon == old @ribbon and identical(@board.yields, old @board.yields)
+  claim @board.passes
+    == if result is none { old @board.passes + [wanted] } else { old @board.passes }
 
+  // The right strip is never refused.
+  claim if (old @board.passes + [wanted]).is_prefix_of(@puzzle.answer.passes) { result is none }
+
+  proof solver.allows_true_pass(@puzzle.clues, @puzzle.answer, @board.passes.size)
   @board.cut(edge)
 }
 
 // Nor does a digit, right or wrong.
 pub fn Game.pencil(edit self, cell: Cell, amount: Yield?) {
-  claim @ribbon == old @ribbon
+  claim @ribbon == old @ribbon and @board.passes == old @board.passes
+  claim if @board.clues.is_smudge(cell) and not old @board.is_solved() {
+    @board.yields.at(cell) == amount
+  }
+
+  claim every other: Cell {
+    other == cell or @board.yields.at(other) == old @board.yields.at(other)
+  }
 
   if not @board.is_solved() { @board.pencil(cell, amount) }
 }
@@ -73,17 +88,47 @@ pub fn Game.rewind(edit self, count: Int) -> Bool {
 // Makes the move that a hint calls for, and says which that was.
 pub fn Game.take_hint(edit self) -> Hint? {
   claim if result is none { identical(self, old self) } else { @ribbon == :bronze }
+  claim (result is none) == old @board.is_solved()
+  claim if result is some(hint) { hints.is_true(hint, old @board, @puzzle) }
+  claim if result is not none { hints.is_on_course(@board, @puzzle) }
 
-  if @board.is_solved() { return none }
-  hint = try hints.next_hint(@board, @puzzle.answer)
+  // So hints alone finish any field from any position.
+  claim if result is not none { 0 <= @steps_left() < old @steps_left() }
+
+  hint = try hints.next_hint(@board, @puzzle)
+  spec before = @board
   @ribbon = :bronze
   match hint {
     :rewind(count) => @board.rewind(count)
-    :cut(edge) => _ = @board.cut(edge)
-    :pencil(cell, amount) => @board.pencil(cell, amount)
+    :cut(edge) => {
+      // A hint never asks for a strip from a bare field, which would panic.
+      prove not @board.is_cleared()
+      _ = @cut(edge)
+    }
+    :pencil(cell, amount) => {
+      @board.pencil(cell, amount)
+      proof grid.mends_one(
+        before.yields,
+        @board.yields,
+        @puzzle.answer.yields,
+        @puzzle.clues.smudges(),
+        cell,
+      )
+    }
   }
 
   hint
+}
+
+// The most hints that it can take to finish: one to undo a wrong turn, one for each strip that's
+// missing, and one for each smudge that's blank or wrong.
+spec fn Game.steps_left(self) -> Int {
+  claim result <= 1 + @board.clues.loads.size + @board.clues.smudges().size
+
+  (answer, smudges) = (@puzzle.answer, @puzzle.clues.smudges())
+  if not hints.is_on_course(@board, @puzzle) { return 1 + answer.passes.size + smudges.size }
+
+  answer.passes.size - @board.passes.size + @board.yields.differences(answer.yields, smudges)
 }
 
 // Gold is on offer again, but only for a field that's been solved, and from the very start.
@@ -97,4 +142,18 @@ pub fn Game.play_again(edit self) {
   if not @board.is_solved() { return }
   @board = Board(@puzzle.clues)
   @ribbon = :gold
+}
+
+// A game is won just when it has the answer's strips, and the answer's digit on each smudge.
+pub proof fn is_won_by_the_answer(game: Game) {
+  spec answer = game.puzzle.answer
+  claim game.board.is_solved()
+    == (game.board.passes == answer.passes and every cell in game.board.clues.smudges() {
+      game.board.yields.at(cell) == answer.yields.at(cell)
+    })
+
+  puzzle.wins_just_with_the_answer(game.puzzle, Answer {
+    passes: game.board.passes,
+    yields: game.board.yields,
+  })
 }

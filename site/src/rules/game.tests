@@ -1,3 +1,4 @@
+import ./farm { Field, SeasonField }
 import ./samples { answer_of, clues_of }
 
 const smudge = Cell { row: 0, column: 2 }
@@ -49,4 +50,61 @@ test "playing again doesn't win back the gold in the middle of a field" {
   expect game.take_hint() is not none
   game.play_again()
   expect game.ribbon == :bronze and game.board.passes.size == 1
+}
+
+type Index = Int where 0 <= it < 8
+type Move = cut(Edge) | pencil(smudge: Index, Yield?) | rewind(Index) | hint
+
+fn played(field: Field, moves: [Move]) -> Game {
+  var game = Game(field.puzzle())
+  smudges = game.board.clues.smudges()
+  for move in moves {
+    match move {
+      :cut(edge) => if not game.board.is_cleared() { _ = game.cut(edge) }
+      :pencil(index, amount) => if smudges.get(index) is some(cell) { game.pencil(cell, amount) }
+      :rewind(count) => _ = game.rewind(count)
+      :hint => _ = game.take_hint()
+    }
+  }
+
+  game
+}
+
+// The claims say this too, but not that a hint never panics.
+fn expect_hints_to_finish(take game: Game) {
+  most = 1 + game.board.clues.loads.size + game.board.clues.smudges().size
+  for _ in 0..most { _ = game.take_hint() }
+  expect game.board.is_solved() and game.take_hint() is none
+}
+
+test "hints finish any field after any moves" (field: Field, moves: List<Move>) {
+  expect_hints_to_finish(played(field, moves))
+}
+
+// Each position that can be reached from this one, with a digit on the smudges that have been cut.
+fn positions_from(game: Game) -> List<Game> {
+  var found: List<Game> = [game]
+  if game.board.is_cleared() { return found }
+  for edge in Edge.all {
+    var next = copy game
+    if game.board.standing().usual_name(edge) != edge or next.cut(edge) is not none { continue }
+    for cell in next.board.unsettled_smudges() { next.pencil(cell, 5) }
+    found.append(positions_from(next))
+  }
+
+  found
+}
+
+test "hints finish the season's fields from every step of every false trail" {
+  for game in positions_from(Game(Field.season(SeasonField.all[each(0..12)]).puzzle())) {
+    expect_hints_to_finish(game)
+  }
+}
+
+test "a hint undoes a wrong turn first, then restores a cut smudge, and then cuts" {
+  var game = sample()
+  expect game.cut(:north) is none and game.cut(:west) is none
+  game.pencil(smudge, 4)
+  expect List.filled_by(4, _ => game.take_hint())
+    == [:rewind(0), :cut(:east), :pencil(smudge, 3), :cut(:west)]
 }

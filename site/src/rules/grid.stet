@@ -53,3 +53,17 @@ pub proof fn weighs_alike(one: Grid, other: Grid, cells: [Cell]) {
   require every cell in cells { one.at(cell) == other.at(cell) }
   claim one.total(cells) == other.total(cells)
 }
+
+// At how many of these cells two grids disagree.
+pub spec fn Grid.differences(self, other: Grid, cells: [Cell]) -> Int {
+  cells.count(cell => @at(cell) != other.at(cell))
+}
+
+// Putting one cell right leaves fewer that are wrong.
+pub proof fn mends_one(before: Grid, after: Grid, right: Grid, cells: [Cell], mended: Cell) {
+  require before.at(mended) != right.at(mended) and after.at(mended) == right.at(mended)
+  require every cell: Cell { cell == mended or after.at(cell) == before.at(cell) }
+  claim after.differences(right, cells) == before.differences(right, cells) - cells.count_of(mended)
+
+  if cells.size > 0 { mends_one(before, after, right, cells[1..], mended) }
+}

@@ -47,6 +47,7 @@ pub fn options(clues: Clues, turn: Int, standing: Plot) -> List<Pass> {
 pub proof fn allows_true_pass(clues: Clues, answer: Answer, turn: Int) {
   require clues.accept(answer) and 0 <= turn < answer.passes.size
   claim options(clues, turn, clues.field.after(answer.passes, turn)).has(answer.passes[turn])
+  claim objection(clues, turn, answer.passes[turn]) is none
 
   spec cells = answer.passes[turn].strip().cells()
   prove every cell in cells { clues.field.has(cell) } by {
