@@ -27,6 +27,34 @@ test "each field keeps its own strips, through Back and a reload" {
   expect strips(tab) == ["A1–D1"]
 }
 
+test "penciled digits, cut or standing, outlast a reload and a visit to another field" {
+  tab = open("/?field=7")
+  cut(tab, [:north, :west, :west])
+  tab.press("6")
+  tab.click("C3: ?")
+  tab.press("9")
+  tab.reload()
+  expect tab.texts(css(".smudge")) == ["B2: 6", "E2: ?", "C3: 9", "F3: ?"]
+  tab.click("C3: 9")
+  tab.click("Rub out")
+  tab.visit("/?field=5")
+  expect tab.texts(css(".smudge")) == ["D2: ?", "E4: ?"]
+  tab.visit("/?field=7")
+  expect tab.texts(css(".smudge")) == ["B2: 6", "E2: ?", "C3: ?", "F3: ?"]
+}
+
+// Saving and opening could both change and still agree, but players' saves are in this form.
+test "a save from the first version still opens" {
+  attempt = `{"edges":["north","west","west"],"pencil":[6,0,9,0],"ribbon":"silver"}`
+  tab = open_blank_tab()
+  tab.store(:local, "progress", `{"attempts":{"7":` + attempt + `},"ribbons":{"1":"bronze"}}`)
+  tab.visit("/?field=7")
+  expect strips(tab) == ["A1–G1", "A2–A4", "B2–B4"]
+  expect tab.texts(css(".smudge")) == ["B2: 6", "E2: ?", "C3: 9", "F3: ?"]
+  tab.click("Fields")
+  expect tab.texts(css(".won")) == ["bronze"]
+}
+
 test "the bare address leads to the first unsolved field, and then names it" {
   tab = open("/")
   expect tab.address() == "/?field=1"
@@ -159,6 +187,8 @@ test "a field isn't won until its smudge is right" {
   tab.click("Rub out")
   expect message(tab) == "Every strip is drawn. Now restore the yield at {words.cell_name(cell)}."
   tab.click(css(".digit", text: "{right}"))
+  expect message(tab) == won
+  tab.reload()
   expect message(tab) == won
 }
 

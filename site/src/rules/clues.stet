@@ -17,6 +17,9 @@ pub spec fn Clues.is_smudge(self, cell: Cell) -> Bool {
 // The smudged cells, in reading order.
 pub fn Clues.smudges(self) -> List<Cell> {
   claim every cell: Cell { result.has(cell) == @is_smudge(cell) }
+  claim every later in 0..result.size {
+    every earlier in 0..later { result[earlier] != result[later] }
+  }
 
   @field.cells().filter(cell => @printed.at(cell) is none)
 }

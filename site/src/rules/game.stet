@@ -157,3 +157,12 @@ pub proof fn is_won_by_the_answer(game: Game) {
     yields: game.board.yields,
   })
 }
+
+// Saving a game and opening it again loses no strip, digit or ribbon, and adds none.
+pub proof fn outlasts_a_reload(game: Game) {
+  spec resumed = Game(game.puzzle, attempt: game.attempt())
+  claim resumed.ribbon == game.ribbon and resumed.board.passes == game.board.passes
+  claim every cell in game.board.clues.field.cells() {
+    resumed.board.yields.at(cell) == game.board.yields.at(cell)
+  }
+}

@@ -1,3 +1,4 @@
+import json
 import ./farm { Field, SeasonField }
 import ./samples { answer_of, clues_of }
 
@@ -107,4 +108,10 @@ test "a hint undoes a wrong turn first, then restores a cut smudge, and then cut
   game.pencil(smudge, 4)
   expect List.filled_by(4, _ => game.take_hint())
     == [:rewind(0), :cut(:east), :pencil(smudge, 3), :cut(:west)]
+}
+
+test "any game comes back from its saved text" (field: Field, moves: List<Move>) {
+  game = played(field, moves)
+  saved = json.decode<Attempt>(json.encode(game.attempt()))
+  expect Game(field.puzzle(), attempt: saved) == game
 }

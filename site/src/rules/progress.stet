@@ -18,6 +18,8 @@ pub data Progress { attempts: Map<Text, Attempt> = Map(), ribbons: Map<Text, Rib
 pub Progress is Json
 
 pub fn Attempt.of(board: Board, ribbon: Ribbon) -> Attempt {
+  claim result.ribbon == ribbon and result.has_strips_of(board) and result.has_digits_of(board)
+
   var attempt = Attempt { ribbon }
   for pass in board.passes { attempt.edges.push("{pass.edge.name}") }
   for cell in board.clues.smudges() { attempt.pencil.push(board.yields.at(cell) else 0) }
@@ -29,19 +31,52 @@ pub fn Attempt.of(board: Board, ribbon: Ribbon) -> Attempt {
 pub fn Attempt.resume(self, clues: Clues) -> Board {
   claim identical(result.clues, clues)
 
+  // The strips of any board that could have been saved like this all come back.
+  claim every saved: Board {
+    if identical(saved.clues, clues) and @has_strips_of(saved) { result.passes == saved.passes }
+  }
+
+  claim every index, cell in clues.smudges() { result.yields.at(cell) == @digit(index) }
+
   var resumed = Board(clues)
-  for name in @edges {
+  for turn, name in @edges {
+    invariant identical(resumed.clues, clues) and identical(resumed.yields, clues.printed)
+    invariant every saved: Board {
+      if identical(saved.clues, clues) and @has_strips_of(saved) {
+        resumed.passes == saved.passes[..turn]
+      }
+    }
+
     edge = Edge.from_name(name) else break
     if resumed.is_cleared() { break }
     if resumed.cut(edge) is not none { break }
   }
 
-  for index, cell in clues.smudges() {
+  spec cut = resumed.passes
+  smudges = clues.smudges()
+  for index, cell in smudges {
+    invariant identical(resumed.clues, clues) and resumed.passes == cut
+    invariant every at, smudge in smudges {
+      resumed.yields.at(smudge) == if at < index { @digit(at) } else { none }
+    }
+
     if @pencil.get(index) is some(amount) { resumed.pencil(cell, Yield.of(amount)) }
   }
 
   resumed
 }
+
+pub spec fn Attempt.has_strips_of(self, board: Board) -> Bool {
+  @edges.size == board.passes.size
+    and every turn, pass in board.passes { @edges[turn] == pass.edge.name }
+}
+
+pub spec fn Attempt.has_digits_of(self, board: Board) -> Bool {
+  every index, cell in board.clues.smudges() { @digit(index) == board.yields.at(cell) }
+}
+
+// The yield that's saved for the smudge at this place in reading order.
+pub spec fn Attempt.digit(self, index: Int) -> Yield? { Yield.of(try @pencil.get(index)) }
 
 // A field keeps the best ribbon that it has ever won.
 pub fn Progress.record(edit self, key: Str, attempt: Attempt, is_solved: Bool) {

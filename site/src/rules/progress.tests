@@ -14,3 +14,9 @@ test "only a solved field wins a ribbon, and a worse one doesn't replace it" {
   kept.record("1", Attempt { ribbon: :bronze }, true)
   expect kept.ribbons["1"] == :silver
 }
+
+test "a save with strips to spare, or too few digits, gives what it has" {
+  saved = Attempt { edges: ["west", "west", "west", "west"], pencil: [7] }
+  resumed = saved.resume(clues_of("1?3 ?56", [none, none, none]))
+  expect Attempt.of(resumed, :gold) == Attempt { edges: ["west", "west", "west"], pencil: [7, 0] }
+}
