@@ -64,3 +64,45 @@ pub proof fn keeps_the_rules(clues: Clues, answer: Answer, cell: Cell) {
 
   plot.cuts_once(clues.field, answer.passes, answer.passes.size, cell)
 }
+
+// No harvest that keeps those rules is refused. Otherwise a puzzle that has just one answer for
+// `accept` could have a second one for a player.
+pub proof fn asks_nothing_more(clues: Clues, answer: Answer) {
+  spec passes = answer.passes
+
+  require passes.size == clues.loads.size and clues.field.is_shaved_by(passes)
+  require every cell in clues.field.cells() {
+    answer.yields.at(cell) is some(amount) and (clues.printed.at(cell) else amount) == amount
+  }
+
+  require every cell in clues.field.cells() {
+    any turn, pass in passes {
+      pass.strip().has(cell) and cell.column >= turn / clues.storm.pace
+    }
+  }
+
+  require every turn, ticket in clues.loads {
+    if ticket is some(load) { load == answer.yields.total(passes[turn].strip().cells()) }
+  }
+
+  claim clues.accept(answer)
+
+  prove every count in 0..=passes.size { is_bare_or_in_time(clues, passes, count) } by {
+    spec standing = clues.field.after(passes, count)
+    spec corner = Cell { row: standing.top, column: standing.left }
+    plot.cuts_once(clues.field, passes, count, corner)
+    if not standing.is_empty() {
+      prove clues.field.cells().has(corner)
+      prove every turn in 0..count { not passes[turn].strip().has(corner) } by {
+        plot.stays_cut(clues.field, passes, turn, count, corner)
+      }
+
+      prove any turn in count..passes.size { corner.column >= turn / clues.storm.pace }
+    }
+  }
+}
+
+spec fn is_bare_or_in_time(clues: Clues, passes: [Pass], count: Int) -> Bool {
+  standing = clues.field.after(passes, count)
+  standing.is_empty() or (count < passes.size and standing.left >= count / clues.storm.pace)
+}

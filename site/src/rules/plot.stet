@@ -75,6 +75,21 @@ pub fn Pass.rest(self) -> Plot {
   }
 }
 
+// A pass takes one whole row or column, on the side that it names, and leaves all the rest.
+pub proof fn takes_a_whole_edge(pass: Pass, cell: Cell) {
+  require not pass.standing.is_empty()
+
+  spec is_outermost = match pass.edge {
+    :north => cell.row == pass.standing.top
+    :east => cell.column + 1 == pass.standing.right
+    :south => cell.row + 1 == pass.standing.bottom
+    :west => cell.column == pass.standing.left
+  }
+
+  claim pass.strip().has(cell) == (pass.standing.has(cell) and is_outermost)
+  claim pass.rest().has(cell) == (pass.standing.has(cell) and not is_outermost)
+}
+
 // The pass along an edge, under its usual name.
 pub fn Plot.pass_along(self, edge: Edge) -> Pass {
   claim result.standing == self
@@ -120,4 +135,12 @@ pub proof fn strips_lie_inside(field: Plot, passes: [Pass]) {
   } by {
     cuts_once(field, passes, turn, cell)
   }
+}
+
+// A cell that's cut by one pass isn't standing for any later one.
+pub proof fn stays_cut(field: Plot, passes: [Pass], turn: Int, count: Int, cell: Cell) {
+  require field.is_shaved_by(passes) and 0 <= turn < count <= passes.size
+  claim not (passes[turn].strip().has(cell) and field.after(passes, count).has(cell))
+
+  if turn + 1 < count { stays_cut(field, passes, turn, count - 1, cell) }
 }

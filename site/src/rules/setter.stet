@@ -11,11 +11,18 @@ import ./storm { Pace, Storm }
 // puzzles, the setter keeps the one with the most false trails.
 pub data Recipe { rows: Int, columns: Int, pace: Pace, smudges: Size, sowings: Int, drafts: Int }
 
+fn Recipe.field(self) -> Plot { Plot { top: 0, left: 0, bottom: @rows, right: @columns } }
+
 // The same recipe and seed always give the same puzzle.
 pub fn set_puzzle(recipe: Recipe, seed: Int) -> Puzzle {
+  // The timeline's claims are about a field that starts at column 0.
+  claim result.clues.field == Plot { top: 0, left: 0, bottom: recipe.rows, right: recipe.columns }
+
   var rng = random.new(seed)
   var drafts = List<Puzzle>()
   while drafts.size < recipe.drafts {
+    invariant every kept in drafts { kept.clues.field == recipe.field() }
+
     if draft(recipe, edit rng) is some(made) { drafts.push(made) }
   }
 
@@ -24,7 +31,9 @@ pub fn set_puzzle(recipe: Recipe, seed: Int) -> Puzzle {
 
 // Gives none if even a full list of weights would leave two answers.
 fn draft(recipe: Recipe, edit rng: Rng) -> Puzzle? {
-  field = Plot { top: 0, left: 0, bottom: recipe.rows, right: recipe.columns }
+  claim if result is some(made) { made.clues.field == recipe.field() }
+
+  field = recipe.field()
   storm = Storm { pace: recipe.pace }
   passes = drive(field, storm, edit rng)
   answer = Answer { passes, yields: sow(passes, recipe.sowings, edit rng) }
@@ -117,6 +126,8 @@ fn first_telling_turn(clues: Clues, answer: Answer, fork: Int, rival: [Pass]) ->
 
 // A weight that was revealed for one fork may be made needless by those revealed for others.
 fn hide_spare_weights(take puzzle: Puzzle) -> Puzzle {
+  claim result.clues.field == old puzzle.clues.field
+
   var leanest = puzzle
   for turn in 0..leanest.clues.loads.size {
     if leanest.clues.loads[turn] is none { continue }
