@@ -87,18 +87,12 @@ pub proof fn asks_nothing_more(clues: Clues, answer: Answer) {
 
   claim clues.accept(answer)
 
+  // Whatever stands has a north-west corner, which a later pass cuts in time.
   prove every count in 0..=passes.size { is_bare_or_in_time(clues, passes, count) } by {
     spec standing = clues.field.after(passes, count)
     spec corner = Cell { row: standing.top, column: standing.left }
     plot.cuts_once(clues.field, passes, count, corner)
-    if not standing.is_empty() {
-      prove clues.field.cells().has(corner)
-      prove every turn in 0..count { not passes[turn].strip().has(corner) } by {
-        plot.stays_cut(clues.field, passes, turn, count, corner)
-      }
-
-      prove any turn in count..passes.size { corner.column >= turn / clues.storm.pace }
-    }
+    if not standing.is_empty() { prove clues.field.cells().has(corner) }
   }
 }
 

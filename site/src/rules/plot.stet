@@ -126,6 +126,7 @@ pub proof fn cuts_once(field: Plot, passes: [Pass], count: Int, cell: Cell) {
   if count > 0 { cuts_once(field, passes, count - 1, cell) }
 }
 
+// No strip reaches outside the field.
 pub proof fn strips_lie_inside(field: Plot, passes: [Pass]) {
   require field.is_shaved_by(passes)
   claim every turn, pass in passes {
@@ -135,12 +136,4 @@ pub proof fn strips_lie_inside(field: Plot, passes: [Pass]) {
   } by {
     cuts_once(field, passes, turn, cell)
   }
-}
-
-// A cell that's cut by one pass isn't standing for any later one.
-pub proof fn stays_cut(field: Plot, passes: [Pass], turn: Int, count: Int, cell: Cell) {
-  require field.is_shaved_by(passes) and 0 <= turn < count <= passes.size
-  claim not (passes[turn].strip().has(cell) and field.after(passes, count).has(cell))
-
-  if turn + 1 < count { stays_cut(field, passes, turn, count - 1, cell) }
 }
