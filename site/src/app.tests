@@ -241,3 +241,9 @@ test "a field that isn't finished has no ribbon, and a key can't undo one that i
   for key in ["z", "backspace", "1", "left"] { tab.press(key) }
   expect message(tab) == won and tab.texts(css(".award")) == ["Gold, for never a wrong turn"]
 }
+
+test "no run of clicks, keys and reloads makes the page panic" {
+  set_time_limit(2m)
+  tab = open("/?field=7")
+  tab.run_random_steps(60)
+}

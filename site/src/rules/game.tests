@@ -110,6 +110,13 @@ test "a hint undoes a wrong turn first, then restores a cut smudge, and then cut
     == [:rewind(0), :cut(:east), :pencil(smudge, 3), :cut(:west)]
 }
 
+test "a hint keeps the right strips that came before a wrong turn" {
+  // The third field's answer begins west, north and west, and its second weight is washed out.
+  var game = Game(Field.season(:squall).puzzle())
+  expect game.cut(:west) is none and game.cut(:south) is none
+  expect game.take_hint() == :rewind(1) and game.board.passes.size == 1
+}
+
 test "any game comes back from its saved text" (field: Field, moves: List<Move>) {
   game = played(field, moves)
   saved = json.decode<Attempt>(json.encode(game.attempt()))
