@@ -91,6 +91,13 @@ pub fn Game.take_hint(edit self) -> Hint? {
   claim (result is none) == old @board.is_solved()
   claim if result is some(hint) { hints.is_true(hint, old @board, @puzzle) }
   claim if result is not none { hints.is_on_course(@board, @puzzle) }
+  claim match result {
+    some(:rewind(count)) => @board.passes.size == count
+    some(:cut(_)) => @board.passes.size == old @board.passes.size + 1
+    some(:pencil(cell, amount)) =>
+      @board.passes == old @board.passes and @board.yields.at(cell) == amount
+    none => true
+  }
 
   // So hints alone finish any field from any position.
   claim if result is not none { 0 <= @steps_left() < old @steps_left() }
