@@ -28,32 +28,56 @@ sum. Where SPEC.md is silent, the page decides this:
 - A last row is both the north and the south edge, and counts as one strip. So does a last column.
 - A strip is refused if it can't match its ticket, leaves crop to the rain, or doesn't end the field
   and the tickets together. One that only fails later is allowed.
+- Taking a strip back rubs out the digits in it. A refused strip or a wrong digit costs no ribbon.
+- A hint undoes the first wrong turn, or else restores a smudge in a cut strip, or else cuts the next.
+- A link always gives the same puzzle. Links and saves hold only a field's key, so the setter's
+  output mustn't change.
+- Two tabs on one field don't follow each other, and the one that moved last is the one that's saved.
 
 ## What's proved
 
 These are claims in site/src/rules. They hold for calls that return, and don't rule out a panic.
 
-- Any answer that's accepted keeps the three rules above (`clues.keeps_the_rules`).
-- Every puzzle has exactly one answer, in both its strips and its yields (`Puzzle`). The setter's
-  drafts go through a check that's proved to let no other kind by.
-- No move cuts a cell twice, leaves standing crop in the rain, or changes a printed yield (`Board`).
-- The right strip is never refused (`Board.cut`, `solver.allows_true_pass`).
-- On the animation's timeline, the rain's line never passes a strip that isn't finished
-  (`timeline`). Painting it in that place is only tested.
+- **The rules.** A strip is one whole edge of what stands (`plot.takes_a_whole_edge`). Any answer
+  that's accepted keeps the three rules above, and any that keeps them, with the printed yields and
+  one strip for each ticket, is accepted (`clues.keeps_the_rules`, `clues.asks_nothing_more`).
+- **One answer.** Every puzzle has exactly one, in both its strips and its yields (`Puzzle`). That's
+  checked at run time for each draft of the setter's, and the check is proved to let no other kind by.
+- **Moves.** None cuts a cell twice, leaves standing crop in the rain, or changes a printed yield
+  (`Board`). The right strip is never refused, and a digit goes on just the smudge that it's given
+  for (`Game.cut`, `Game.pencil`).
+- **Winning.** The right strips and digits are a win, and nothing else is
+  (`game.is_won_by_the_answer`). That's also just when the field is cleared and every ticket agrees
+  with its strip (`board.wins_when_tickets_agree`). Only Play again changes a field that's won.
+- **Hints.** There's one whenever the field isn't won. It gives only a strip or a digit of the
+  answer, and takes back no strip from before the first wrong turn. Hints alone finish any puzzle
+  from any position, with at most one for each ticket and smudge, and one more (`Game.take_hint`).
+- **Ribbons.** Taking a strip back turns gold to silver, a hint turns either to bronze, and cutting
+  and penciling cost nothing. Only playing a won field again brings gold back (`Game`). Recording a
+  try keeps the field's best ribbon, and leaves other fields alone (`Progress.record`). That the page
+  records each move, under the right field and as won only if it is, is only tested.
+- **Saving.** The record that's saved for a game gives back the same strips, digits and ribbon
+  (`game.outlasts_a_reload`). Its trip through JSON and the browser's storage is only tested.
+- **The rain.** On the animation's timeline, its line never passes a strip that isn't finished
+  (`timeline`). Keeping the playhead on that timeline, and painting the rain there, are only tested.
 
 ## What's only tested
 
-- That the setter finds a puzzle at all, and that it shows no weight that could be left out. Small
-  fields are compared with a brute-force search.
-- Hints, ribbons, saving and addresses.
-- The page: dragging, touch, keys, the figures on the tickets and buttons, and the wheat, digits and
-  rain, which are read back from the canvas's pixels. The scenery, and the painted smudges and
-  tags, have only been looked at.
+- That the setter finds a puzzle at all, and shows no weight that could be left out. The season, and
+  a sample of seeded and daily fields, are compared with a brute-force search.
+- That links keep their puzzles. The season and some 600 seeded and daily fields are pinned.
+- That a hint never panics, from generated positions and from every false trail of the season.
+- The page: dragging, touch, keys, addresses, and the figures in its tickets, buttons and messages.
+- The picture, which is read back from the canvas's pixels on fields of 4 by 4 and 4 by 7: the wheat,
+  rain, yields, penciled digits, strip numbers, bearings, and the last digit of each blue tag.
+
+The scenery, the combine and the words on the tags have only been looked at.
 
 ## The code
 
-In site/src, rules/ has no vars or views, scene/ paints the canvas, and play.stet, playback.stet
-and gesture.stet hold the state. The other files are views and their words.
+In site/src, rules/ has no vars or views, and every move goes through its game.stet. scene/ paints
+the canvas, and play.stet, playback.stet and gesture.stet hold the state. The other files are views
+and their words.
 
 The page uses Stet's look, icons, dialog and shortcuts. It leaves out extra/data_table, since the
 tickets are buttons in a fixed order with the storm's moves between them, and extra/undo, since the
