@@ -5,8 +5,8 @@ import ./rules/plot { Edge, Plot }
 import ./scene/layout { Layout, Point, tile }
 
 // Opens the page with few frames a second, since painting them is most of what a test costs.
-pub fn open(address: Str) -> BrowserTab {
-  tab = open_blank_tab()
+pub fn open(address: Str, browser: Str = "tab") -> BrowserTab {
+  tab = open_blank_tab(browser: browser)
   tab.set_frame_rate(4)
   tab.visit(address)
   wait(500ms)
