@@ -32,7 +32,8 @@ sum. Where SPEC.md is silent, the page decides this:
 - A hint undoes the first wrong turn, or else restores a smudge in a cut strip, or else cuts the next.
 - A link always gives the same puzzle. Links and saves hold only a field's key, so the setter's
   output mustn't change.
-- Two tabs on one field don't follow each other, and the one that moved last is the one that's saved.
+- Two tabs on one field follow each other. If one has missed a move, its next is dropped, with a
+  message, and it catches up.
 
 ## What's proved
 
@@ -57,7 +58,9 @@ These are claims in site/src/rules. They hold for calls that return, and don't r
   try keeps the field's best ribbon, and leaves other fields alone (`Progress.record`). That the page
   records each move, under the right field and as won only if it is, is only tested.
 - **Saving.** The record that's saved for a game gives back the same strips, digits and ribbon
-  (`game.outlasts_a_reload`). Its trip through JSON and the browser's storage is only tested.
+  (`game.outlasts_a_reload`). Recording a try never replaces one that the tab hasn't seen
+  (`Progress.record`). The trip through JSON and the browser's storage, and keeping track of what a
+  tab has seen, are only tested.
 - **The rain.** On the animation's timeline, its line never passes a strip that isn't finished
   (`timeline`). Keeping the playhead on that timeline, and painting the rain there, are only tested.
 

@@ -9,13 +9,17 @@ import ./rules/plot { Cell, Edge }
 import ./rules/progress { Attempt, Progress }
 import ./words
 
-live saved = storage.slot("progress", Progress {})
+live saved = storage.slot("progress", Progress {}, on.outside_change: catch_up())
 pub live ribbons = @saved.value.ribbons
 
 live address_key = router.query("field") else ""
 
 pub var field = Field.season(:paddock)
 var game = Game(@field.puzzle())
+
+// What was saved for this field when this tab last opened it or moved.
+var seen = Attempt {}
+
 pub live board = @game.board
 pub live is_solved = @board.is_solved()
 
@@ -47,12 +51,17 @@ task follow_address {
 }
 
 fn open(wanted: Field) {
-  attempt = @saved.value.attempts.get(wanted.key()) else Attempt {}
   @field = wanted
-  @game = Game(wanted.puzzle(), attempt: attempt)
+  @seen = @saved.value.attempts.get(wanted.key()) else Attempt {}
+  @game = Game(wanted.puzzle(), attempt: @seen)
   @remark = none
   choose_unsettled()
   playback.jump_to_end(@board)
+}
+
+// Follows the moves that another tab has made on this field.
+fn catch_up() {
+  if @saved.value.has_moved_on(@field.key(), @seen) { open(@field) }
 }
 
 pub fn cut(edge: Edge) {
@@ -106,18 +115,23 @@ pub fn take_hint() {
   before = copy @board
   hint = @game.take_hint() else return
   if hint is :pencil(cell, _) { @chosen = cell } else { choose_unsettled() }
-  settle()
-  if not @is_solved { @remark = words.hint_given(before, hint) }
+  settle(remark: if @is_solved { none } else { words.hint_given(before, hint) })
 }
 
 fn choose_unsettled() { @chosen = @board.unsettled_smudges().last() }
 
 // Brings everything else into line with a board that has changed.
-fn settle() {
-  @remark = none
+fn settle(remark: Text? = none) {
+  @remark = remark
   if @is_solved { @chosen = none }
   playback.follow(@board)
 
-  (key, attempt, is_won) = (@field.key(), @game.attempt(), @is_solved)
-  @saved.change(it => it.record(key, attempt, is_won))
+  (key, before, attempt, is_won) = (@field.key(), copy @seen, @game.attempt(), @is_solved)
+  if @saved.change(it => it.record(key, before, attempt, is_won)) {
+    @seen = attempt
+  } else {
+    // A tab that was frozen misses news, so this move was made on a board that's out of date.
+    open(@field)
+    @remark = "This field has moved on in another tab, so here it is as it stands now."
+  }
 }

@@ -1,7 +1,7 @@
 // These tests play one field in several tabs, which share the browser's storage.
 import random { Rng }
 import test_tabs { BrowserTab, css }
-import ./helpers { cut, open, strips }
+import ./helpers { cut, message, open, strips }
 
 with test_tabs
 
@@ -18,6 +18,44 @@ test "a hint in one tab costs the gold in another" {
   helped.click("Hint")
   cut(other, [:north, :east, :west, :south, :south, :north])
   expect other.texts(css(".award")) == ["Bronze, with a little help"]
+}
+
+test "a tab that missed another's moves catches up, and drops the move that it was making" {
+  tab = open("/?field=1")
+  cut(tab, [:north])
+  newer = `{"attempts":{"1":{"edges":["north","east","west"],"pencil":[],"ribbon":"gold"}}}`
+  tab.store(:local, "progress", newer, is_heard: false)
+  tab.click(each("Start over", "Hint"))
+  expect strips(tab) == ["A1–D1", "D2–D4", "A2–A4"]
+  expect message(tab) == "This field has moved on in another tab, so here it is as it stands now."
+  cut(tab, [:south, :south, :north])
+  expect tab.texts(css(".award")) == ["Gold, for never a wrong turn"]
+}
+
+test "a move on another field leaves this tab's chosen smudge alone" {
+  (tab, other) = (open("/?field=7"), open("/?field=1"))
+  tab.click("F3: ?")
+  cut(other, [:north])
+  expect tab.texts(css(".smudge[aria-pressed=true]")) == ["F3: ?"]
+}
+
+type Trouble = full | erased | unreadable | damaged
+
+test "trouble with the storage isn't taken for another tab's move" {
+  tab = open("/?field=1")
+  cut(tab, [:north])
+  match Trouble.all[each(0..4)] {
+    :full => tab.set_storage_full(true)
+    :erased => tab.store(:local, "progress", none)
+    :unreadable => tab.store(:local, "progress", "nonsense")
+    :damaged => tab.store(:local, "progress", `{"attempts":{"1":{"edges":["north","up"]}}}`)
+  }
+
+  cut(tab, [:east, :west, :south])
+  tab.set_storage_full(false)
+  cut(tab, [:south])
+  tab.reload()
+  expect strips(tab) == ["A1–D1", "D2–D4", "A2–A4", "B4–C4", "B3–C3"]
 }
 
 type Move = key(Text) | hint | pencil(smudge: Int, digit: Int) | reload
@@ -58,6 +96,7 @@ test "moves that are shared among three tabs come to the same as they would in o
     move = draw_move(edit rng)
     make(tabs[rng.below(tabs.size)], move)
     make(alone, move)
-    for tab in tabs { expect work_in(tab) == work_in(alone) }
+    expected = work_in(alone)
+    for tab in tabs { expect work_in(tab) == expected }
   }
 }

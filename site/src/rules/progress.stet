@@ -78,12 +78,28 @@ pub spec fn Attempt.has_digits_of(self, board: Board) -> Bool {
 // The yield that's saved for the smudge at this place in reading order.
 pub spec fn Attempt.digit(self, index: Int) -> Yield? { Yield.of(try @pencil.get(index)) }
 
-// A field keeps the best ribbon that it has ever won.
-pub fn Progress.record(edit self, key: Str, attempt: Attempt, is_solved: Bool) {
+// Whether what's saved for a field is something other than the try that a tab last saw there.
+pub fn Progress.has_moved_on(self, key: Str, seen: Attempt) -> Bool {
+  @attempts.get(key) is some(saved) and saved != seen
+}
+
+// Saves a try in place of the one that was `seen`, and returns false if another tab got there
+// first. A field keeps the best ribbon that it has ever won.
+pub fn Progress.record(
+  edit self,
+  key: Str,
+  seen: Attempt,
+  attempt: Attempt,
+  is_solved: Bool,
+) -> Bool {
+  spec replaced = old @attempts.get(key)
   spec held = old @ribbons.get(key)
-  claim @attempts.get(key) == attempt
+
+  // Work is never replaced by someone who hasn't seen it, and nobody else is turned away.
+  claim result == (replaced is none or replaced == seen)
+  claim if result { @attempts.get(key) == attempt } else { identical(self, old self) }
   claim @ribbons.get(key)
-    == if is_solved { some(better(held else :bronze, attempt.ribbon)) } else { held }
+    == if result and is_solved { some(better(held else :bronze, attempt.ribbon)) } else { held }
 
   // No other field loses its work or its ribbon.
   claim every other: Text {
@@ -92,9 +108,12 @@ pub fn Progress.record(edit self, key: Str, attempt: Attempt, is_solved: Bool) {
         and @ribbons.get(other) == old @ribbons.get(other))
   }
 
+  if @has_moved_on(key, seen) { return false }
   @attempts[key] = attempt
   best = @ribbons.get(key) else Ribbon.bronze
   if is_solved and Int(attempt.ribbon) >= Int(best) { @ribbons[key] = attempt.ribbon }
+
+  true
 }
 
 spec fn better(one: Ribbon, other: Ribbon) -> Ribbon {

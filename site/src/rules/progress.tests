@@ -8,10 +8,11 @@ test "a damaged save is kept only as far as it follows the rules" {
 
 test "only a solved field wins a ribbon, and a worse one doesn't replace it" {
   var kept = Progress {}
-  kept.record("1", Attempt {}, false)
+  (silver, bronze) = (Attempt { ribbon: :silver }, Attempt { ribbon: :bronze })
+  expect kept.record("1", Attempt {}, Attempt {}, false)
   expect not kept.ribbons.has("1")
-  kept.record("1", Attempt { ribbon: :silver }, true)
-  kept.record("1", Attempt { ribbon: :bronze }, true)
+  expect kept.record("1", Attempt {}, silver, true)
+  expect kept.record("1", silver, bronze, true)
   expect kept.ribbons["1"] == :silver
 }
 
