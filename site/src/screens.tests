@@ -1,0 +1,49 @@
+// These tests look for clues and controls that are cut off or covered, in windows of many sizes.
+import test_tabs { BoundingBox, BrowserTab, css, wait }
+import ./helpers { cut, open, pixel_at }
+
+with test_tabs
+
+fn resize(tab: BrowserTab, width: Int, height: Int) {
+  tab.resize(width, height, pixel_ratio: 2.0)
+  wait(500ms)
+}
+
+// The browser rounds a box's sides to parts of a pixel.
+fn is_inside(inner: BoundingBox, outer: BoundingBox) -> Bool {
+  inner.x > outer.x - 0.5
+    and inner.y > outer.y - 0.5
+    and inner.x + inner.width < outer.x + outer.width + 0.5
+    and inner.y + inner.height < outer.y + outer.height + 0.5
+}
+
+fn holds_all(tab: BrowserTab, holder: Str, parts: Str) -> Bool {
+  (outer, boxes) = (tab.bounding_box(css(holder)), tab.bounding_boxes(css(parts)))
+  not boxes.is_empty() and boxes.all(box => is_inside(box, outer))
+}
+
+// Whether there's grass between the blue tags of the first two columns, on a field of these rows.
+fn are_tags_apart(tab: BrowserTab, rows: F64) -> Bool {
+  foot = pixel_at(tab, 1.0, rows)
+  color = tab.color_at(css("canvas"), foot.x, foot.y + 15.0)
+  color.g > color.b + 20
+}
+
+test "a tablet shows the whole of the west edge's sum" {
+  tab = open("/?field=7")
+  cut(tab, [:north])
+  resize(tab, 768, 1024)
+  expect holds_all(tab, ".stage", ".edge.west b")
+}
+
+test "on a small phone, one blue tag doesn't cover the number on another" {
+  tab = open("/?field=12")
+  resize(tab, 320, 640)
+  expect are_tags_apart(tab, 7.0)
+}
+
+test "on a phone that's held sideways, the keypad stays on its panel" {
+  tab = open("/?field=12")
+  resize(tab, 844, 390)
+  expect holds_all(tab, ".desk", ".keypad")
+}
