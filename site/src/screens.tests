@@ -47,3 +47,28 @@ test "on a phone that's held sideways, the keypad stays on its panel" {
   resize(tab, 844, 390)
   expect holds_all(tab, ".desk", ".keypad")
 }
+
+// The two seeded fields have three and four smudges down one side, which makes for long sums.
+test "no window cuts off a clue or a control, or puts one over another" {
+  set_time_limit(2m)
+  (key, rows) = each(("7", 4.0), ("vast-6164", 7.0), ("vast-5528", 7.0))
+  tab = open("/?field={key}")
+  for width in 320..=1440 by 40 {
+    resize(tab, width, [390, 1024, 640][width / 40 % 3])
+    expect not tab.overflows_horizontally(css("html"))
+    expect holds_all(tab, ".stage", ".edge, .edge *")
+    expect holds_all(tab, ".desk", ".desk p, .desk button")
+    expect are_tags_apart(tab, rows)
+
+    (stage, first) = (tab.bounding_box(css(".stage")), pixel_at(tab, 0.0, 0.0))
+    last = pixel_at(tab, 7.0, rows)
+    field = BoundingBox {
+      x: stage.x + first.x,
+      y: stage.y + first.y,
+      width: last.x - first.x,
+      height: last.y - first.y,
+    }
+
+    expect not tab.bounding_boxes(css(".edge")).any(box => box.overlaps(field))
+  }
+}
