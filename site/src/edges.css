@@ -23,14 +23,24 @@ b { font-size: 1.2rem; }
 
 .north { translate: -50% calc(-100% - 26px); }
 .south { translate: -50% 28px; }
-.east { translate: 16px -50%; }
-.west { translate: calc(-100% - 26px) -50%; }
-.east, .west { flex-direction: column; padding: 8px 10px; }
+.east { --gap: 16px; translate: var(--gap) -50%; }
+.west { --gap: 26px; translate: calc(-100% - var(--gap)) -50%; }
 
-@media (width < 760px) {
+/* These have to fit the margin beside the field, so a long sum goes on to a second line. */
+.east, .west {
+  flex-direction: column;
+  width: max-content;
+  max-width: calc(var(--margin) - var(--gap) - 1px);
+  padding: 8px 10px;
+  overflow-wrap: anywhere;
+  white-space: normal;
+}
+
+/* The margin goes by the picture's width, which on a tablet is no more than on a phone. */
+@container (width < 750px) {
   .east, .west { min-width: 36px; padding: 12px 2px; }
-  .east { translate: 8px -50%; }
-  .west { translate: calc(-100% - 17px) -50%; }
+  .east { --gap: 8px; }
+  .west { --gap: 17px; }
   .east b, .west b { font-size: 0.85rem; letter-spacing: -0.04em; }
   .east small, .west small { font-size: 0.56rem; letter-spacing: 0; }
 }

@@ -13,6 +13,7 @@ pub view EdgeButtons(fit: Layout) {
       class="edge {edge.name}"
       style.left="{at.x}px"
       style.top="{at.y}px"
+      style.--margin="{fit.origin.x}px"
       aria-label="Cut the {edge.name} edge, {total}"
       on.pointerenter={if not event.touch { gesture.hover(edge) }}
       on.pointerleave={gesture.hover(none)}

@@ -1,6 +1,7 @@
 .stage {
   position: relative;
   grid-area: stage;
+  container-type: inline-size;
   min-height: 0;
   overflow: hidden;
   border-radius: 14px;
