@@ -39,11 +39,13 @@ pub fn paint_deadlines(pen: Pen, clues: Clues, view: Layout) {
       ("by {deadline}", 36.0)
     }
 
+    // A tag is measured in pixels, and shrinks if it would be wider than its column.
+    zoom = min(1.0 / view.scale, tile / (width + 1.0))
     pen.save()
-    pen.translate((F64(column) + 0.5) * tile, Area.of(clues.field).bottom)
-    pen.scale(1.0 / view.scale, 1.0 / view.scale)
-    brush.block(pen, "#27477a", -width / 2.0, 6.0, width, 18.0, radius: 9.0)
-    brush.write(pen, "#dcebfc", text, Point { x: 0.0, y: 15.0 }, 11.5)
+    pen.translate((F64(column) + 0.5) * tile, Area.of(clues.field).bottom + 15.0 / view.scale)
+    pen.scale(zoom, zoom)
+    brush.block(pen, "#27477a", -width / 2.0, -9.0, width, 18.0, radius: 9.0)
+    brush.write(pen, "#dcebfc", text, Point { x: 0.0, y: 0.0 }, 11.5)
     pen.restore()
   }
 }
