@@ -22,7 +22,7 @@
   grid-template:
     "header header" auto
     "stage tickets" minmax(24rem, 1fr)
-    "desk tools" auto
+    "desk tools" max-content
     / minmax(0, 1fr) 20rem;
   gap: 12px 16px;
   box-sizing: border-box;
