@@ -72,3 +72,11 @@ test "no window cuts off a clue or a control, or puts one over another" {
     expect not tab.bounding_boxes(css(".edge")).any(box => box.overlaps(field))
   }
 }
+
+test "a dialog that's taller than the window opens at its top" {
+  tab = open("/")
+  resize(tab, 844, 390)
+  tab.click(each("Fields", "Rules"))
+  wait(500ms)
+  expect is_inside(tab.bounding_boxes(css("dialog h2"))[0], tab.bounding_box(css("dialog")))
+}
