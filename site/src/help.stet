@@ -35,7 +35,7 @@ pub fn press_key(event: KeyEvent) {
 
 pub view Help(on.close) {
   <dialog.Dialog aria-label="The rules" on.close={on.close()}>
-    <h2>"How was this field cut?"</h2>
+    <h2 tabindex="-1" autofocus>"How was this field cut?"</h2>
     <ul>
       <li>"Each pass took one whole edge of the standing wheat. Drag along an edge to cut it."</li>
       <li>
