@@ -81,6 +81,13 @@ test "a bad link is explained, and the day's field goes by the date" {
   expect tab.is_visible("Field of the day, 2027-03-01")
 }
 
+test "a field that was reached by a bad link is still there after it's won and reloaded" {
+  tab = open("/?field=nowhere")
+  cut(tab, [:north, :east, :west, :south, :south, :north])
+  tab.reload()
+  expect message(tab) == won
+}
+
 // The page sets its puzzles in JavaScript, and farm.tests pins them in native code.
 test "a link gives the browser the puzzle that's pinned for it" {
   tab = open("/?field=small-99999")
