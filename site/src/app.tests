@@ -88,6 +88,18 @@ test "a field that was reached by a bad link is still there after it's won and r
   expect message(tab) == won
 }
 
+test "however a field was reached, its address gives a friend the same one" {
+  tab = open("/")
+  cut(tab, [:north, :east, :west, :south, :south, :north])
+  friend = open("/", browser: "friend's")
+  keys = ["", "13", "03", "vast-100000", "huge-4", "small-007", "2027-02-30", "2027-02-28", "%20"]
+  for key in keys {
+    tab.visit("/?field={key}")
+    friend.visit(tab.address())
+    expect friend.texts(css("hgroup p, .load")) == tab.texts(css("hgroup p, .load"))
+  }
+}
+
 // The page sets its puzzles in JavaScript, and farm.tests pins them in native code.
 test "a link gives the browser the puzzle that's pinned for it" {
   tab = open("/?field=small-99999")
