@@ -79,6 +79,7 @@ test "a bad link is explained, and the day's field goes by the date" {
   tab.click("Fields")
   tab.click("Field of the day")
   expect tab.is_visible("Field of the day, 2027-03-01")
+  expect message(tab) == "Pass 1 brought in 19. Which edge was it?"
 }
 
 test "a field that was reached by a bad link is still there after it's won and reloaded" {

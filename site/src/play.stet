@@ -37,16 +37,20 @@ pub live message = @remark else words.advice(@board)
 pub live first_unsolved =
   SeasonField.all.first_where(one => not @ribbons.has(Field.season(one).key()))
 
+// Whether the address is being changed because it had a key that names no field.
+var was_link_bad = false
+
 task follow_address {
   restart on @address_key
 
-  named = Field.from_key(@address_key)
-  open(named else Field.season(@first_unsolved else SeasonField.paddock))
-  if @address_key.is_empty() {
+  if Field.from_key(@address_key) is some(named) {
+    open(named)
+    if @was_link_bad { @remark = "That link names no field, so here is one from the season." }
+    @was_link_bad = false
+  } else {
     // The address has to name the field, or a friend who's sent it would get their own next one.
-    router.replace("?field={@field.key()}")
-  } else if named is none {
-    @remark = "That link names no field, so here is one from the season."
+    @was_link_bad = not @address_key.is_empty()
+    router.replace("?field={Field.season(@first_unsolved else SeasonField.paddock).key()}")
   }
 }
 
