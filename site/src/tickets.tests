@@ -65,6 +65,15 @@ test "each move of the storm is marked after its own ticket" {
   expect columns == ["", "A", "", "B", "", "C", "", "D", ""]
 }
 
+// A tooltip is seen only with a mouse, so any that's added has to be in the rules as well.
+test "the only tooltip is a drawn ticket's, and the rules say what it does" {
+  tab = open("/?field=7")
+  cut(tab, [:north])
+  expect tab.attribute(css("[title]"), "title") == "Take back this pass and those after it"
+  tab.click("Rules")
+  expect tab.is_visible("Press a ticket to take back its pass and those after it.")
+}
+
 test "passes are taken back singly, from a ticket, or all at once" {
   tab = open("/")
   cut(tab, [:north, :east, :west, :south])
