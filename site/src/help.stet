@@ -46,6 +46,7 @@ pub view Help(on.close) {
       </li>
       <li>"A blue tag under a column gives the last pass that finds it dry."</li>
       <li>"A smudge hides a yield from 1 to 9. Tap it, and then press or type the digit."</li>
+      <li>"Press a ticket to take back its pass and those after it."</li>
     </ul>
     <p>
       "There's only ever one answer. Find it with no hints and no strips taken back to win gold."

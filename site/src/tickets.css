@@ -29,7 +29,7 @@ li { margin: 0; }
 .ticket.drawn { background: #cfd8b4; cursor: pointer; }
 .ticket.wrong { background: #f6b9a8; }
 .ticket[aria-current] { background: var(--wheat); box-shadow: 0 0 0 2px var(--slate), 0 0 0 4px var(--wheat); }
-.ticket:enabled:hover .strip { text-decoration: line-through; }
+.ticket:enabled:is(:hover, :focus-visible) .strip { text-decoration: line-through; }
 
 .turn {
   align-content: center;
