@@ -45,7 +45,10 @@ task follow_address {
 
   if Field.from_key(@address_key) is some(named) {
     open(named)
-    if @was_link_bad { @remark = "That link names no field, so here is one from the season." }
+    if @was_link_bad {
+      @remark = "That link names no field, so here is one from the season."
+    }
+
     @was_link_bad = false
   } else {
     // The address has to name the field, or a friend who's sent it would get their own next one.
