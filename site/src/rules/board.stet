@@ -53,13 +53,18 @@ pub fn Board.cut(edit self, edge: Edge) -> Objection? {
   objection
 }
 
+// Whether this is a smudge in one of the strips after the first `count`.
+pub spec fn Board.has_later_smudge(self, count: Int, cell: Cell) -> Bool {
+  @clues.is_smudge(cell) and any pass in @passes[count..] { pass.strip().has(cell) }
+}
+
 // Keeps the first `count` passes. A yield in a later strip was worked out from that strip's load,
 // so it's rubbed out too.
 pub fn Board.rewind(edit self, count: Int) {
   require 0 <= count <= @passes.size
   claim @passes == (old @passes)[..count] and identical(@clues, old @clues)
   claim every cell: Cell {
-    if @clues.is_smudge(cell) and any pass in (old @passes)[count..] { pass.strip().has(cell) } {
+    if (old self).has_later_smudge(count, cell) {
       @yields.at(cell) is none
     } else {
       @yields.at(cell) == old @yields.at(cell)

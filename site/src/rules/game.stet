@@ -78,6 +78,16 @@ pub fn Game.rewind(edit self, count: Int) -> Bool {
 
   claim if result and old @ribbon != :bronze { @ribbon == :silver }
 
+  // The digits in those strips are rubbed out, and no other is touched.
+  claim every cell: Cell {
+    @board.yields.at(cell)
+      == if result and (old @board).has_later_smudge(count, cell) {
+        none
+      } else {
+        old @board.yields.at(cell)
+      }
+  }
+
   if @board.is_solved() or not 0 <= count < @board.passes.size { return false }
   @board.rewind(count)
   if @ribbon == :gold { @ribbon = :silver }
@@ -97,6 +107,15 @@ pub fn Game.take_hint(edit self) -> Hint? {
     some(:pencil(cell, amount)) =>
       @board.passes == old @board.passes and @board.yields.at(cell) == amount
     none => true
+  }
+
+  // It touches no digit but the one that it gives, or those in the strips that it takes back.
+  claim every cell: Cell {
+    @board.yields.at(cell) == match result {
+      some(:pencil(given, amount)) if given == cell => some(amount)
+      some(:rewind(count)) if (old @board).has_later_smudge(count, cell) => none
+      else => old @board.yields.at(cell)
+    }
   }
 
   // So hints alone finish any field from any position.

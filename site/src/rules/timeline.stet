@@ -55,3 +55,9 @@ pub proof fn standing_crop_stays_dry(board: Board, playhead: Int) {
   require board.clues.field.left == 0 and 0 <= playhead <= end(board)
   claim board.standing().is_empty() or rain_line(board, playhead) <= board.standing().left * whole
 }
+
+// Rain that never came would pass both of those. Between passes, it's just where the tickets say.
+pub proof fn rain_keeps_its_pace(board: Board, done: Int) {
+  require 0 <= done <= board.passes.size
+  claim rain_line(board, done * ticks_per_pass) == done / board.clues.storm.pace * whole
+}
