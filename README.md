@@ -6,7 +6,7 @@ out, you work out the order of the strips and restore the smudged yields. The ha
 just ahead of the rain.
 
 - **Cut a strip** by dragging along an edge, pressing its button, or pressing an arrow key.
-- **Restore a smudge** by tapping it, and then pressing or typing a digit.
+- **Restore a smudge** by tapping it, and then pressing or typing a digit. Backspace or 0 rubs it out.
 - **Go back** with Take back or Z, or press a ticket to return to that pass.
 - **Fields** has a season of twelve, a field of the day, and new fields in three sizes. Each has
   its own address, and your work on it is saved in the browser.
@@ -17,6 +17,15 @@ It's written in Stet, whose pages are experimental. It has only been tried in Ch
     stet run --watch    # serves the page
     stet prove          # proves the claims
     stet test           # runs the tests, which need Chromium and the font Liberation Sans
+
+## Questions for the owner
+
+- Should Play again put gold back on offer? It does, so a player can hint through a field and then
+  copy the answer for gold. It could instead keep the first ribbon that a field wins.
+- Should a refused strip cost anything? It's free, so trying each edge in turn tells a player which
+  ones fit, and still wins "Gold, for never a wrong turn". It could count as a strip taken back.
+- May a field show every weight? SPEC.md says "a partial list", but 362 of the 300,000 seeded fields
+  need them all. Leaving those out would change the puzzles at their links.
 
 ## The rules
 
@@ -46,13 +55,15 @@ These are claims in site/src/rules. They hold for calls that return, and don't r
   checked at run time for each draft of the setter's, and the check is proved to let no other kind by.
 - **Moves.** None cuts a cell twice, leaves standing crop in the rain, or changes a printed yield
   (`Board`). The right strip is never refused, and a digit goes on just the smudge that it's given
-  for (`Game.cut`, `Game.pencil`).
+  for (`Game.cut`, `Game.pencil`). Taking strips back rubs out their digits, and no others
+  (`Game.rewind`).
 - **Winning.** The right strips and digits are a win, and nothing else is
   (`game.is_won_by_the_answer`). That's also just when the field is cleared and every ticket agrees
   with its strip (`board.wins_when_tickets_agree`). Only Play again changes a field that's won.
 - **Hints.** There's one whenever the field isn't won. It gives only a strip or a digit of the
-  answer, and takes back no strip from before the first wrong turn. Hints alone finish any puzzle
-  from any position, with at most one for each ticket and smudge, and one more (`Game.take_hint`).
+  answer, and takes back no strip from before the first wrong turn. It changes no other digit, except
+  to rub out those in the strips that it takes back. Hints alone finish any puzzle from any position,
+  with at most one for each ticket and smudge, and one more (`Game.take_hint`).
 - **Ribbons.** Taking a strip back turns gold to silver, a hint turns either to bronze, and cutting
   and penciling cost nothing. Only playing a won field again brings gold back (`Game`). Recording a
   try keeps the field's best ribbon, and leaves other fields alone (`Progress.record`). That the page
@@ -61,16 +72,21 @@ These are claims in site/src/rules. They hold for calls that return, and don't r
   (`game.outlasts_a_reload`). Recording a try never replaces one that the tab hasn't seen
   (`Progress.record`). The trip through JSON and the browser's storage, and keeping track of what a
   tab has seen, are only tested.
-- **The rain.** On the animation's timeline, its line never passes a strip that isn't finished
-  (`timeline`). Keeping the playhead on that timeline, and painting the rain there, are only tested.
+- **The rain.** On the animation's timeline, its line never passes a strip that isn't finished, and
+  between passes it's where the storm's pace puts it (`timeline`). Keeping the playhead on that
+  timeline, and painting the rain there, are only tested.
 
 ## What's only tested
 
 - That the setter finds a puzzle at all, and shows no weight that could be left out. The season, and
-  a sample of seeded and daily fields, are compared with a brute-force search.
+  a sample of seeded and daily fields, are compared with a brute-force search. Outside the tests, all
+  300,000 seeded fields, and the daily ones from 2027 to 2126, have been set once without a panic.
 - That links keep their puzzles. The season and some 600 seeded and daily fields are pinned.
 - That a hint never panics, from generated positions and from every false trail of the season.
 - The page: dragging, touch, keys, addresses, and the figures in its tickets, buttons and messages.
+- That tabs on one field follow each other, by drawn runs of moves in three tabs.
+- That the edges' sums, the blue tags and the keypad aren't cut off or covered, in windows from 320
+  to 1440 pixels wide.
 - The picture, which is read back from the canvas's pixels on fields of 4 by 4 and 4 by 7: the wheat,
   rain, yields, penciled digits, strip numbers, bearings, and the last digit of each blue tag.
 
