@@ -8,6 +8,7 @@ just ahead of the rain.
 - **Cut a strip** by dragging along an edge, pressing its button, or pressing an arrow key.
 - **Restore a smudge** by tapping it, and then pressing or typing a digit. Backspace or 0 rubs it out.
 - **Go back** with Take back or Z, or press a ticket to return to that pass.
+- **Dead ends** that you've found are crossed out, and Back to the fork or F takes you out of one.
 - **Fields** has a season of twelve, a field of the day, and new fields in three sizes. Each has
   its own address, and your work on it is saved in the browser.
 - A field wins gold with no strip taken back and no hint, silver with no hint, and otherwise bronze.
@@ -18,31 +19,41 @@ It's written in Stet, whose pages are experimental. It has only been tried in Ch
     stet prove          # proves the claims
     stet test           # runs the tests, which need Chromium and the font Liberation Sans
 
-## Questions for the owner
-
-- Should Play again put gold back on offer? It does, so a player can hint through a field and then
-  copy the answer for gold. It could instead keep the first ribbon that a field wins.
-- Should a refused strip cost anything? It's free, so trying each edge in turn tells a player which
-  ones fit, and still wins "Gold, for never a wrong turn". It could count as a strip taken back.
-- May a field show every weight? SPEC.md says "a partial list", but 362 of the 300,000 seeded fields
-  need them all. Leaving those out would change the puzzles at their links.
-
 ## The rules
 
 Every cell is harvested exactly once, before the storm reaches it, and each load equals its strip's
 sum. Where SPEC.md is silent, the page decides this:
 
 - A yield is from 1 to 9, and there's a ticket for every pass, even if its weight is gone.
+  A field may show every weight.
 - With a storm that moves every 3 passes, column A has to be gone after pass 3, B after 6, and so on.
 - A last row is both the north and the south edge, and counts as one strip. So does a last column.
 - A strip is refused if it can't match its ticket, leaves crop to the rain, or doesn't end the field
-  and the tickets together. One that only fails later is allowed.
+  and the tickets together. One that only fails later is allowed, until it's known to leave a dead end.
 - Taking a strip back rubs out the digits in it. A refused strip or a wrong digit costs no ribbon.
+- Play again puts gold back on offer, however the field was won.
 - A hint undoes the first wrong turn, or else restores a smudge in a cut strip, or else cuts the next.
 - A link always gives the same puzzle. Links and saves hold only a field's key, so the setter's
   output mustn't change.
 - Two tabs on one field follow each other. If one has missed a move, its next is dropped, with a
   message, and it catches up.
+- No font is shipped with the page.
+
+### Dead ends
+
+- A patch is the rectangle of wheat left standing, whatever order of strips left it. One that's been
+  reached in this try is a dead end once each of its edges is refused or leaves a dead end, on the
+  present trail or not. Digits play no part, and a bare field is no dead end.
+- A hint that undoes a wrong turn makes the patch which that strip left a dead end, explored or not.
+  Nothing else makes one, so the page gives nothing else away.
+- An edge that would be allowed, but leaves a dead end, is crossed out, and refused at no cost. That
+  message, like the hint's, names the latest ticket at which any trail from the patch gets stuck.
+- A ticket whose strip left a dead end is marked. Back to the fork takes back just the marked
+  tickets' strips, as an ordinary take-back.
+- The answer's next strip is never crossed out, marked or refused, even if the save was edited.
+- Reached patches and dead ends are saved with the try, so they outlast taking back, Start over and
+  a reload, and tabs share them. Play again forgets them. In a try that was saved without them, the
+  patches along its strips count as reached.
 
 ## What's proved
 
