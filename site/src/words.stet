@@ -6,6 +6,7 @@ import ./rules/hints { Hint }
 import ./rules/plot { Cell, Edge, Plot }
 import ./rules/progress { Ribbon }
 import ./rules/solver { Objection }
+import ./rules/trails
 
 pub fn column_name(column: Int) -> Text { "{Char(u8('A' + column))}" }
 
@@ -70,7 +71,16 @@ pub fn refusal(board: Board, edge: Edge, objection: Objection) -> Text {
       "That would clear the field with {spare.with_noun("ticket", "tickets")} left over."
     }
     :too_late => "This is the last ticket, so its pass has to take all that's left."
+    :dead_end => {
+      patch = board.standing().pass_along(edge).rest()
+      "The {edge.name} edge leaves {strip_name(patch)}, a dead end: {why_dead(board, turn, patch)}."
+    }
   }
+}
+
+// Why the patch that this turn's strip leaves is a dead end.
+fn why_dead(board: Board, turn: Int, patch: Plot) -> Text {
+  "every way on fails by ticket {trails.fails_by(board.clues, turn + 1, patch)}"
 }
 
 fn edge_weight(board: Board, edge: Edge) -> Text {

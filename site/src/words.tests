@@ -82,3 +82,9 @@ test "the picture's words, and a strip's name, keep rows and columns apart" {
   expect board.passes.map(pass => strip_name(pass.strip())) == ["A1–A3", "B3–D3"]
   expect strip_name(Plot { top: 1, left: 2, bottom: 2, right: 3 }) == "C2"
 }
+
+test "a dead end's refusal names the patch, and the ticket that stops its longest trail" {
+  board = board_of(clues_of("12? 456", [9, none, 2, 5], pace: 2), [])
+  expect refusal(board, :north, :dead_end)
+    == "The north edge leaves A2–C2, a dead end: every way on fails by ticket 3."
+}

@@ -1,5 +1,5 @@
-// One try at a puzzle: the board, and the best ribbon that it can still win. Every move goes
-// through here, so none can forget what it costs.
+// One try at a puzzle: the board, the best ribbon that it can still win, and the trails that have
+// been tried. Every move goes through here, so none can forget what it costs.
 import ./board { Board }
 import ./clues { Answer }
 import ./grid { Yield }
@@ -8,8 +8,14 @@ import ./plot { Cell, Edge }
 import ./progress { Attempt, Ribbon }
 import ./puzzle { Puzzle }
 import ./solver { Objection }
+import ./trails { DeadEnds, Trails }
 
-pub type Game { puzzle: Puzzle, pub readonly board: Board, pub readonly ribbon: Ribbon }
+pub type Game {
+  puzzle: Puzzle,
+  pub readonly board: Board,
+  pub readonly ribbon: Ribbon,
+  trails: Trails,
+}
   claim identical(@board.clues, @puzzle.clues)
   claim every method { identical(@puzzle, old @puzzle) }
   // Gold is never kept once a strip has gone back, and a ribbon that's lost stays lost.
@@ -29,14 +35,27 @@ pub type Game { puzzle: Puzzle, pub readonly board: Board, pub readonly ribbon: 
 pub fn Game.new(take puzzle: Puzzle, attempt: Attempt = Attempt {}) -> Game {
   claim identical(result.puzzle, puzzle) and result.ribbon == attempt.ribbon
 
-  Game { board: attempt.resume(puzzle.clues), ribbon: attempt.ribbon, puzzle }
+  board = attempt.resume(puzzle.clues)
+  var trails = attempt.trails()
+
+  // An older save lists no patches.
+  for pass in board.passes { trails.reach(pass.rest()) }
+
+  // No hint rules out a patch of the answer, or one on the present trail, but an edit could.
+  trails.hinted.retain(
+    patch => not plot.leaves(puzzle.answer.passes, patch) and not plot.leaves(board.passes, patch)
+  )
+
+  Game { board, ribbon: attempt.ribbon, trails, puzzle }
 }
 
 pub fn Game.attempt(self) -> Attempt {
   claim result.ribbon == @ribbon
 
-  Attempt.of(@board, @ribbon)
+  Attempt.of(@board, @ribbon, trails: @trails)
 }
+
+pub fn Game.dead_ends(self) -> DeadEnds { @trails.dead_ends(@board.clues) }
 
 // Neither a strip nor a refusal costs anything.
 pub fn Game.cut(edit self, edge: Edge) -> Objection? {
@@ -50,7 +69,11 @@ pub fn Game.cut(edit self, edge: Edge) -> Objection? {
   claim if (old @board.passes + [wanted]).is_prefix_of(@puzzle.answer.passes) { result is none }
 
   proof solver.allows_true_pass(@puzzle.clues, @puzzle.answer, @board.passes.size)
-  @board.cut(edge)
+  if @dead_ends().crosses(@board, edge) { return :dead_end }
+  objection = @board.cut(edge)
+  if objection is none { @trails.reach(@board.standing()) }
+
+  objection
 }
 
 // Nor does a digit, right or wrong.
@@ -168,6 +191,7 @@ pub fn Game.play_again(edit self) {
   if not @board.is_solved() { return }
   @board = Board(@puzzle.clues)
   @ribbon = :gold
+  @trails = Trails {}
 }
 
 // A game is won just when it has the answer's strips, and the answer's digit on each smudge.

@@ -122,3 +122,39 @@ test "any game comes back from its saved text" (field: Field, moves: List<Move>)
   saved = json.decode<Attempt>(json.encode(game.attempt()))
   expect Game(field.puzzle(), attempt: saved) == game
 }
+
+test "a strip into a known dead end is refused at no cost, until the field is played again" {
+  var game = sample()
+  expect game.cut(:north) is none and game.cut(:west) is none and game.rewind(0)
+  before = copy game
+  expect game.cut(:north) == :dead_end and game == before
+  for edge in route { expect game.cut(edge) is none }
+  game.pencil(smudge, 3)
+  game.play_again()
+  expect game == sample()
+}
+
+test "a save that lists no patches has reached those along its strips" {
+  var game = sample()
+  expect game.cut(:north) is none and game.cut(:west) is none
+  expect Game(game.puzzle, attempt: Attempt { edges: ["north", "west"], pencil: [0] }) == game
+}
+
+test "a save that's been edited to rule out every patch still lets the answer be cut" {
+  var listed: List<List<Int>> = [[], [1, 2], [Int.min_value(), 0, Int.max_value(), 3]]
+  for code in 0..256 {
+    listed.push([code % 4, code / 4 % 4, code / 16 % 4, code / 64])
+  }
+
+  var game = Game(sample().puzzle, attempt: Attempt { reached: listed, hinted: listed })
+  for edge in route {
+    expect game.cut(edge) is none and game.dead_ends().fork(game.board) is none
+  }
+}
+
+test "an edited save can't mark a ticket and leave the next one unmarked" {
+  // On the fourth field, these strips leave A1–D3 and A1–C3, and the second has a way on.
+  edited = Attempt { edges: ["south", "east"], hinted: [[0, 0, 3, 4]] }
+  game = Game(Field.season(:thumb).puzzle(), attempt: edited)
+  expect game.board.passes.size == 2 and game.dead_ends().patches.is_empty()
+}

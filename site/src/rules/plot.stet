@@ -104,6 +104,9 @@ pub fn Plot.after(self, passes: [Pass], count: Int) -> Plot {
   if count == 0 { self } else { passes[count - 1].rest() }
 }
 
+// Whether one of these passes leaves just this plot standing.
+pub fn leaves(passes: [Pass], plot: Plot) -> Bool { passes.any(pass => pass.rest() == plot) }
+
 // Whether each pass takes a whole edge of just what the ones before it left in this field.
 pub fn Plot.is_shaved_by(self, passes: [Pass]) -> Bool {
   for turn, pass in passes {

@@ -3,28 +3,54 @@ import json { Json }
 import ./board { Board }
 import ./clues { Clues }
 import ./grid { Yield }
-import ./plot { Edge }
+import ./plot { Edge, Plot }
+import ./trails { Trails }
 
 pub type Ribbon = bronze | silver | gold
 pub Ribbon is Json
 
 // One try at a field. `ribbon` is the best that it can still win. `edges` has the names of the
 // passes' edges, and `pencil` has a yield for each smudge in reading order, or 0 for a blank.
-pub data Attempt { edges: List<Text> = [], pencil: List<Int> = [], ribbon: Ribbon = :gold }
+// `reached` and `hinted` are those of Trails, with each patch as its top, left, bottom and right.
+pub data Attempt {
+  edges: List<Text> = [],
+  pencil: List<Int> = [],
+  ribbon: Ribbon = :gold,
+  reached: List<List<Int>> = [],
+  hinted: List<List<Int>> = [],
+}
+
 pub Attempt is Json
 
 // Both maps go by a field's key.
 pub data Progress { attempts: Map<Text, Attempt> = Map(), ribbons: Map<Text, Ribbon> = Map() }
 pub Progress is Json
 
-pub fn Attempt.of(board: Board, ribbon: Ribbon) -> Attempt {
+pub fn Attempt.of(board: Board, ribbon: Ribbon, trails: Trails = Trails {}) -> Attempt {
   claim result.ribbon == ribbon and result.has_strips_of(board) and result.has_digits_of(board)
+  claim result.trails() == trails
 
-  var attempt = Attempt { ribbon }
+  var attempt = Attempt {
+    ribbon,
+    reached: trails.reached.map(sides_of),
+    hinted: trails.hinted.map(sides_of),
+  }
+
   for pass in board.passes { attempt.edges.push("{pass.edge.name}") }
   for cell in board.clues.smudges() { attempt.pencil.push(board.yields.at(cell) else 0) }
 
   attempt
+}
+
+pub fn Attempt.trails(self) -> Trails {
+  Trails { reached: @reached.filter_map(patch_of), hinted: @hinted.filter_map(patch_of) }
+}
+
+fn sides_of(patch: Plot) -> List<Int> { [patch.top, patch.left, patch.bottom, patch.right] }
+
+fn patch_of(sides: List<Int>) -> Plot? {
+  [top, left, bottom, right] = sides else return none
+  Plot { top, left, bottom, right }
 }
 
 // Saved text may have been edited, so it's played through the rules as far as they allow.

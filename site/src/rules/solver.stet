@@ -9,6 +9,7 @@ pub type Objection =
   | weight    // The strip can't weigh what the ticket says.
   | too_soon  // The field would be bare with tickets to spare.
   | too_late  // The tickets would run out with crop still standing.
+  | dead_end  // The player has shown that it leads nowhere. Only a Game raises this one.
 
 pub fn objection(clues: Clues, turn: Int, pass: Pass) -> Objection? {
   require 0 <= turn < clues.loads.size
