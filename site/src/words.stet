@@ -96,7 +96,8 @@ fn edge_weight(board: Board, edge: Edge) -> Text {
 // What a hint is about to do to this board.
 pub fn hint_given(board: Board, hint: Hint) -> Text {
   match hint {
-    :rewind(count) => "Pass {count + 1} was the first wrong turn, so the wheat is back from there."
+    :rewind(count) => "Pass {count + 1} was the first wrong turn: "
+      + "{why_dead(board, count, board.passes[count].rest())}."
     :cut(edge) => "Pass {board.passes.size + 1} took the {edge.name} edge."
     :pencil(cell, amount) => "{cell_name(cell)} has to be {amount} to make up its strip's load."
   }

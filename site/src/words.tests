@@ -68,9 +68,11 @@ test "the advice warns of the rain on the last pass that a column is dry" {
 }
 
 test "a hint counts passes from 1, and names a cell by its column and then its row" {
+  lost = board_of(clues_of("12? 456", [9, none, 2, 5], pace: 2), [:north])
+  expect hint_given(lost, :rewind(0))
+    == "Pass 1 was the first wrong turn: every way on fails by ticket 3."
+
   board = board_of(clues_of("12? 456", [9, none, 2, 5]), [:east])
-  expect hint_given(board, :rewind(0))
-    == "Pass 1 was the first wrong turn, so the wheat is back from there."
   expect hint_given(board, :cut(:west)) == "Pass 2 took the west edge."
   expect hint_given(board, :pencil(Cell { row: 0, column: 2 }, 3))
     == "C1 has to be 3 to make up its strip's load."

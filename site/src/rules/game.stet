@@ -148,7 +148,10 @@ pub fn Game.take_hint(edit self) -> Hint? {
   spec before = @board
   @ribbon = :bronze
   match hint {
-    :rewind(count) => @board.rewind(count)
+    :rewind(count) => {
+      @trails.hinted.push(@board.passes[count].rest())
+      @board.rewind(count)
+    }
     :cut(edge) => {
       // A hint never asks for a strip from a bare field, which would panic.
       prove not @board.is_cleared()

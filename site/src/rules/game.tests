@@ -1,5 +1,6 @@
 import json
 import ./farm { Field, SeasonField }
+import ./plot { Plot }
 import ./samples { answer_of, clues_of }
 
 const smudge = Cell { row: 0, column: 2 }
@@ -157,4 +158,13 @@ test "an edited save can't mark a ticket and leave the next one unmarked" {
   edited = Attempt { edges: ["south", "east"], hinted: [[0, 0, 3, 4]] }
   game = Game(Field.season(:thumb).puzzle(), attempt: edited)
   expect game.board.passes.size == 2 and game.dead_ends().patches.is_empty()
+}
+
+test "a hint that undoes a wrong turn makes a dead end of that strip's patch, and of no other" {
+  // On the sixth field, both of these strips leave a way on.
+  var game = Game(Field.season(:mill).puzzle())
+  expect game.cut(:west) is none and game.cut(:north) is none
+  expect game.take_hint() == :rewind(0)
+  expect game.dead_ends().patches == Set.of([Plot { top: 0, left: 1, bottom: 5, right: 5 }])
+  expect game.cut(:west) == :dead_end
 }
