@@ -1,4 +1,5 @@
 .edge {
+  --face: #1d2534;
   position: absolute;
   display: flex;
   align-items: center;
@@ -8,18 +9,24 @@
   padding: 2px 12px;
   border: 1px solid rgb(255 255 255 / 0.3);
   border-radius: 10px;
-  background: #1d2534;
+  background: var(--face);
   box-shadow: 0 2px 6px rgb(0 0 0 / 0.35);
   color: var(--wheat);
   touch-action: manipulation;
 }
 
 @media (hover: hover) {
-  .edge:hover { background: var(--paper); color: var(--ink); }
+  .edge:hover { --face: var(--paper); color: var(--ink); }
 }
 
 small { color: inherit; font-size: 0.68rem; letter-spacing: 0.06em; text-transform: uppercase; }
 b { font-size: 1.2rem; }
+
+/* The cross passes behind the words, so that the sum can still be read. */
+.cross { position: absolute; top: 4px; left: 4px; width: calc(100% - 8px); height: calc(100% - 8px); }
+.cross path { stroke: #f0553f; stroke-width: 3px; stroke-linecap: round; vector-effect: non-scaling-stroke; }
+.crossed { border-color: #f0553f; }
+.crossed :is(small, b) { position: relative; -webkit-text-stroke: 4px var(--face); paint-order: stroke; }
 
 .north { translate: -50% calc(-100% - 26px); }
 .south { translate: -50% 28px; }

@@ -1,5 +1,5 @@
 import test_tabs { BrowserTab, css, wait }
-import ./helpers { color_at, message, open, pixel_at, point_at, strips }
+import ./helpers { color_at, cut, message, open, pixel_at, point_at, strips }
 
 with test_tabs
 
@@ -72,4 +72,19 @@ test "on a field of 4 rows and 7 columns, each edge can be dragged, and a smudge
   expect strips(tab) == ["A1–G1", "A2–A4", "B2–B4", "G2–G4", "C4–F4"]
   draw_line(tab, (5.5, 2.5), (5.5, 2.5))
   expect tab.texts(css(".smudge[aria-pressed=true]")) == ["F3: ?"]
+}
+
+test "a crossed edge is refused by drag, button or key, and nothing is saved" {
+  tab = open("/?field=2")
+  cut(tab, [:north])
+  tab.click("Take back")
+  before = tab.stored(:local, "progress")
+  match each("drag", "button", "key") {
+    "drag" => draw_line(tab, (0.5, 0.5), (3.5, 0.5))
+    "button" => tab.click("Cut the north edge, 17, dead end")
+    else => tab.press("up")
+  }
+
+  expect message(tab) == "The north edge leaves A2–D4, a dead end: every way on fails by ticket 2."
+  expect strips(tab).is_empty() and tab.stored(:local, "progress") == before
 }

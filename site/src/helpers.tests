@@ -24,6 +24,17 @@ pub fn strips(tab: BrowserTab) -> List<Text> {
   tab.texts(css(".ticket .strip")).filter(name => not name.is_empty())
 }
 
+// The edges that are crossed out, which a screen reader has to be told as well.
+pub fn crosses(tab: BrowserTab) -> List<Edge> {
+  shown = Edge.all.filter(edge => tab.count(css(".edge.{edge.name} .cross")) == 1)
+  if tab.count(css(".edge")) > 0 {
+    expect shown
+      == Edge.all.filter(edge => tab.name_of(css(".edge.{edge.name}")).ends_with(", dead end"))
+  }
+
+  shown
+}
+
 // The rows and columns of the field that the tab's address names.
 fn plot_of(tab: BrowserTab) -> Plot {
   key = tab.address().strip_prefix("/?field=") else panic("the address names a field")

@@ -22,6 +22,7 @@ var seen = Attempt {}
 
 pub live board = @game.board
 pub live is_solved = @board.is_solved()
+pub live dead_ends = @game.dead_ends()
 
 // The best ribbon that this attempt can still win.
 pub live ribbon = @game.ribbon
@@ -32,7 +33,7 @@ pub var chosen: Cell? = none
 // An answer to the player's last move, which is shown in place of the usual advice.
 var remark: Text? = none
 
-pub live message = @remark else words.advice(@board)
+pub live message = @remark else words.advice(@board, @dead_ends)
 
 pub live first_unsolved =
   SeasonField.all.first_where(one => not @ribbons.has(Field.season(one).key()))

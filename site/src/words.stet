@@ -6,7 +6,7 @@ import ./rules/hints { Hint }
 import ./rules/plot { Cell, Edge, Plot }
 import ./rules/progress { Ribbon }
 import ./rules/solver { Objection }
-import ./rules/trails
+import ./rules/trails { DeadEnds }
 
 pub fn column_name(column: Int) -> Text { "{Char(u8('A' + column))}" }
 
@@ -27,7 +27,7 @@ pub fn edge_total(board: Board, edge: Edge) -> Text {
 }
 
 // What to do next.
-pub fn advice(board: Board) -> Text {
+pub fn advice(board: Board, dead_ends: DeadEnds) -> Text {
   turn = board.passes.size
   if board.is_solved() { return "The harvest is in, just ahead of the rain." }
   for earlier in 0..turn {
@@ -43,6 +43,10 @@ pub fn advice(board: Board) -> Text {
 
   if board.is_stuck() {
     return "No edge fits pass {turn + 1}, so an earlier strip is wrong. Take one back."
+  }
+
+  if dead_ends.patches.has(board.standing()) {
+    return "Every edge here is refused or crossed out, so an earlier strip is wrong."
   }
 
   if board.clues.storm.catches(board.standing(), turn + 1) { return rain_warning(board) }

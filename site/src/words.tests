@@ -49,7 +49,7 @@ test "the other refusals name the column, or count the tickets" {
 fn advice_after(edges: [Edge], digit: Yield?) -> Text {
   var board = board_of(clues_of("12? 456", [9, none, 2, 5], pace: 3), edges)
   board.pencil(Cell { row: 0, column: 2 }, digit)
-  advice(board)
+  advice(board, DeadEnds {})
 }
 
 test advice_after {
@@ -64,7 +64,8 @@ test advice_after {
 
 test "the advice warns of the rain on the last pass that a column is dry" {
   board = board_of(clues_of("123 456", [none, none, none], pace: 2), [:east])
-  expect advice(board) == "The rain reaches column A after this pass, so all of it has to go now."
+  expect advice(board, DeadEnds {})
+    == "The rain reaches column A after this pass, so all of it has to go now."
 }
 
 test "a hint counts passes from 1, and names a cell by its column and then its row" {
@@ -89,4 +90,19 @@ test "a dead end's refusal names the patch, and the ticket that stops its longes
   board = board_of(clues_of("12? 456", [9, none, 2, 5], pace: 2), [])
   expect refusal(board, :north, :dead_end)
     == "The north edge leaves A2–C2, a dead end: every way on fails by ticket 3."
+}
+
+fn advice_in_dead_end(board: Board) -> Text {
+  advice(board, DeadEnds { patches: Set.of([board.standing()]) })
+}
+
+test "a dead end takes the place of the prompt and the rain warning, and of nothing else" {
+  clues = clues_of("12? 456", [9, none, 2, 5], pace: each(2, 3))
+  var board = board_of(clues, [:north])
+  expect advice_in_dead_end(board)
+    == "Every edge here is refused or crossed out, so an earlier strip is wrong."
+  expect advice_in_dead_end(board_of(clues, [:north, :west]))
+    == "No edge fits pass 3, so an earlier strip is wrong. Take one back."
+  board.pencil(Cell { row: 0, column: 2 }, 1)
+  expect advice_in_dead_end(board) == "Strip 1 now adds up to 4, but its ticket says 9."
 }

@@ -9,7 +9,7 @@ import ./solver
 // The dead ends are worked out from these, so the order in which they came doesn't matter.
 pub data Trails { reached: List<Plot> = [], hinted: List<Plot> = [] }
 
-pub data DeadEnds { patches: Set<Plot> }
+pub data DeadEnds { patches: Set<Plot> = Set() }
 
 pub fn Trails.reach(edit self, patch: Plot) {
   if not @reached.has(patch) { @reached.push(patch) }
