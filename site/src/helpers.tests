@@ -35,6 +35,17 @@ pub fn crosses(tab: BrowserTab) -> List<Edge> {
   shown
 }
 
+// The numbers of the tickets that are marked, which a screen reader has to be told as well.
+pub fn marks(tab: BrowserTab) -> List<Int> {
+  numbers = List.filled_by(tab.count(css(".ticket")), turn => turn + 1)
+  shown = numbers.filter(number => tab.is_visible(css("li:nth-child({number}) .mark svg")))
+  expect shown == numbers.filter(
+    number => tab.name_of(css("li:nth-child({number}) .ticket")).contains("dead end")
+  )
+
+  shown
+}
+
 // The rows and columns of the field that the tab's address names.
 fn plot_of(tab: BrowserTab) -> Plot {
   key = tab.address().strip_prefix("/?field=") else panic("the address names a field")

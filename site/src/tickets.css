@@ -39,6 +39,22 @@ li { margin: 0; }
   text-align: center;
 }
 
+/* The color of the paper is left to the total, which may be wrong as well. */
+.ticket.dead { background-image: repeating-linear-gradient(135deg, rgb(61 39 8 / 0.14) 0 3px, transparent 3px 8px); }
+
+.dead .turn {
+  display: flex;
+  align-items: center;
+  justify-content: center;
+  gap: 2px;
+  border-radius: 5px 0 0 5px;
+  background: #7a2418;
+  color: var(--paper);
+}
+
+.mark { display: flex; }
+.mark :global(svg) { margin: 0; width: 1em; height: 1em; stroke-width: 3; }
+
 .load { font-size: 1.35rem; font-weight: 700; text-align: center; }
 
 .washed {
@@ -74,6 +90,7 @@ li { margin: 0; }
   li { display: flex; gap: 6px; }
   .ticket { grid-template-columns: 1fr; gap: 0; width: 38px; padding: 0; }
   .turn { border-right: 0; border-bottom: 1px dotted; font-size: 0.65rem; }
+  .dead .turn { border-radius: 5px 5px 0 0; }
   .load { font-size: 1.1rem; }
   .rain { flex-direction: column; gap: 0; margin: 0; }
 }

@@ -44,17 +44,24 @@ view Ticket(board: Board, turn: Int, is_current: Bool) {
   ticket = board.clues.loads.get(turn) else return
   tally = board.tally(turn)
   can_rewind = tally != :uncut and not play.is_solved
+  is_marked = play.dead_ends.marks(board, turn)
 
   <button
     class="ticket plain"
     class.drawn={tally != :uncut}
     class.wrong={tally is :disagrees(_)}
+    class.dead={is_marked}
     aria-current={if is_current { "step" }}
     title={if can_rewind { "Take back this pass and those after it" }}
     disabled={not can_rewind}
     on.click={play.rewind(turn)}
   >
-    <span class="turn">"{turn + 1}"</span>
+    <span class="turn">
+      "{turn + 1}"
+      if is_marked {
+        <span class="mark" role="img" aria-label="dead end"><Icon name={icons.ban}/></span>
+      }
+    </span>
     match ticket {
       some(load) => <b class="load">"{load}"</b>
       none => <b class="load washed" role="img" aria-label="washed out">"?"</b>
