@@ -51,6 +51,9 @@ dialog {
   background: var(--slate);
 }
 
+/* The keys are listed closely, so that the rules fit a phone. */
+dialog dl > div { padding-block: 2px; }
+
 .game > header button,
 dialog button:not(.primary),
 .smudge[aria-pressed="false"] {

@@ -23,6 +23,13 @@
   border-radius: 14px;
 }
 
+/* Hint keeps to the last third, where Replay takes its place. */
+.tools.playing { display: grid; grid-template: ". . hint" 1fr "fork fork hint" 1fr / 1fr 1fr 1fr; }
+.playing button { white-space: normal; }
+.playing button:not(.hint) { flex-direction: row; gap: 6px; padding: 0 2px; }
+.fork { grid-area: fork; }
+.hint { grid-area: hint; }
+
 .tools button:not(.primary) { background: var(--slate); }
 .tools button:not(.primary):enabled:hover { background: #303c53; }
 
@@ -45,4 +52,8 @@
   .desk { min-height: 0; padding: 8px 10px; }
   [role="status"] { font-size: 0.9rem; text-align: center; }
   .tools button { flex-direction: row; min-height: 44px; }
+
+  /* Four buttons have to share one row, since a second would push the page off a phone. */
+  .tools.playing { grid-template: ". . fork hint" / auto auto auto auto; gap: 6px; }
+  .tools.playing button { flex-direction: column; gap: 2px; min-width: 48px; padding: 2px; font-size: 0.8rem; }
 }

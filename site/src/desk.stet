@@ -40,7 +40,7 @@ view Keypad() {
 pub view Tools(on.next) {
   is_untouched = play.board.passes.is_empty()
 
-  <div class="tools" tabindex="-1">
+  <div class="tools" class.playing={not play.is_solved} tabindex="-1">
     if play.is_solved {
       <button on.click={play.play_again()}><Icon name={icons.sprout}/>"Play again"</button>
       <button class="primary" on.click={on.next()}>
@@ -55,7 +55,10 @@ pub view Tools(on.next) {
       <button disabled={is_untouched} on.click={play.rewind(0)}>
         <Icon name={icons.sprout}/>"Start over"
       </button>
-      <button on.click={play.take_hint()}><Icon name={icons.lightbulb}/>"Hint"</button>
+      <button class="fork" disabled={play.fork is none} on.click={play.back_to_fork()}>
+        <Icon name={icons.split}/>"Back to the fork"
+      </button>
+      <button class="hint" on.click={play.take_hint()}><Icon name={icons.lightbulb}/>"Hint"</button>
     }
   </div>
 }

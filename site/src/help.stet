@@ -5,7 +5,7 @@ import ./play
 import ./rules/grid { Yield }
 import ./rules/plot { Edge }
 
-type Move = cut(Edge) | take_back | rub_out
+type Move = cut(Edge) | take_back | back_to_fork | rub_out
 
 live commands = [
   shortcuts.Command { id: Move.cut(:north), label: "Cut the north edge", keys: "up" },
@@ -13,6 +13,7 @@ live commands = [
   shortcuts.Command { id: Move.cut(:south), label: "Cut the south edge", keys: "down" },
   shortcuts.Command { id: Move.cut(:west), label: "Cut the west edge", keys: "left" },
   shortcuts.Command { id: Move.take_back, label: "Take back a strip", keys: "z" },
+  shortcuts.Command { id: Move.back_to_fork, label: "Go back to the fork", keys: "f" },
   shortcuts.Command { id: Move.rub_out, label: "Rub out a yield", keys: "backspace" },
 ]
 
@@ -29,6 +30,7 @@ pub fn press_key(event: KeyEvent) {
   match move {
     :cut(edge) => play.cut(edge)
     :take_back => play.take_back()
+    :back_to_fork => play.back_to_fork()
     :rub_out => play.pencil(none)
   }
 }
@@ -47,6 +49,13 @@ pub view Help(on.close) {
       <li>"A blue tag under a column gives the last pass that finds it dry."</li>
       <li>"A smudge hides a yield from 1 to 9. Tap it, and then press or type the digit."</li>
       <li>"Press a ticket to take back its pass and those after it."</li>
+      <li>
+        "Wheat that you've reached is a dead end once each of its edges is refused or leaves a "
+        "dead end. A hint can show one too. An edge into one is crossed out, and can't be cut."
+      </li>
+      <li>
+        "A ticket whose strip left a dead end is striped. Back to the fork, or F, takes those back."
+      </li>
     </ul>
     <p>
       "There's only ever one answer. Find it with no hints and no strips taken back to win gold."

@@ -23,6 +23,7 @@ var seen = Attempt {}
 pub live board = @game.board
 pub live is_solved = @board.is_solved()
 pub live dead_ends = @game.dead_ends()
+pub live fork = @dead_ends.fork(@board)
 
 // The best ribbon that this attempt can still win.
 pub live ribbon = @game.ribbon
@@ -113,6 +114,10 @@ pub fn rewind(count: Int) {
 }
 
 pub fn take_back() { rewind(@board.passes.size - 1) }
+
+pub fn back_to_fork() {
+  if @fork is some(count) { rewind(count) }
+}
 
 pub fn play_again() {
   @game.play_again()

@@ -52,8 +52,7 @@ li { margin: 0; }
   color: var(--paper);
 }
 
-.mark { display: flex; }
-.mark :global(svg) { margin: 0; width: 1em; height: 1em; stroke-width: 3; }
+.mark :global(svg) { display: block; width: 1em; height: 1em; stroke-width: 3; }
 
 .load { font-size: 1.35rem; font-weight: 700; text-align: center; }
 
