@@ -1,7 +1,8 @@
 // These tests play one field in several tabs, which share the browser's storage.
 import random { Rng }
-import test_tabs { BrowserTab, css }
-import ./helpers { cut, message, open, strips }
+import test_tabs { BrowserTab, css, open_blank_tab }
+import ./helpers { crosses, cut, marks, message, open, strips }
+import ./rules/plot { Edge }
 
 with test_tabs
 
@@ -39,6 +40,52 @@ test "a move on another field leaves this tab's chosen smudge alone" {
   expect tab.texts(css(".smudge[aria-pressed=true]")) == ["F3: ?"]
 }
 
+test "a try from before dead ends opens with them marked, and two tabs share them" {
+  attempt = `{"edges":["south","east","west"],"pencil":[0],"ribbon":"gold"}`
+  first = open_blank_tab()
+  first.set_frame_rate(4)
+  first.store(:local, "progress", `{"attempts":{"4":` + attempt + `},"ribbons":{}}`)
+  first.visit("/?field=4")
+  expect strips(first) == ["A4–D4", "D1–D3", "A1–A3"] and marks(first) == [1, 2, 3]
+
+  second = open("/?field=4")
+  second.click("Take back")
+  for tab in [first, second] {
+    for is_reloaded in [false, true] {
+      if is_reloaded { tab.reload() }
+      expect strips(tab).size == 2 and marks(tab) == [1, 2] and crosses(tab) == [:west]
+      expect message(tab)
+        == "Every edge here is refused or crossed out, so an earlier strip is wrong."
+    }
+  }
+
+  first.press("f")
+  for tab in [first, second] { expect strips(tab).is_empty() and crosses(tab) == [:south] }
+}
+
+test "a tab that missed a dead end doesn't save over it, though the strips are the same" {
+  tab = open("/?field=2")
+  cut(tab, [:south])
+  tab.click("Take back")
+  newer = `{"attempts":{"2":{"ribbon":"silver","reached":[[0,0,3,4],[1,0,4,4]]}}}`
+  tab.store(:local, "progress", newer, is_heard: false)
+  cut(tab, [:south])
+  expect strips(tab).is_empty() and crosses(tab) == [:north]
+}
+
+test "a save that's been edited to rule out the answer crosses out none of it" {
+  patches = `[[0,0,3,4],[1,0,3,4],[1,1,3,4],[1,1,2,4],[2,1,2,4],[0,0,4,4],[-9,0,99999999999,4],[7]]`
+  edited = `{"attempts":{"2":{"reached":` + patches + `,"hinted":` + patches + `}}}`
+  tab = open("/?field=2")
+  tab.store(:local, "progress", edited)
+  for edge in [Edge.south, Edge.north, Edge.west, Edge.south, Edge.north] {
+    expect crosses(tab).is_empty() and marks(tab).is_empty()
+    cut(tab, [edge])
+  }
+
+  expect tab.texts(css(".award")) == ["Gold, for never a wrong turn"]
+}
+
 type Trouble = full | erased | unreadable | damaged
 
 test "trouble with the storage isn't taken for another tab's move" {
@@ -61,7 +108,7 @@ test "trouble with the storage isn't taken for another tab's move" {
 type Move = key(Text) | hint | pencil(smudge: Int, digit: Int) | reload
 
 fn draw_move(edit rng: Rng) -> Move {
-  keys: List<Text> = ["up", "right", "down", "left", "z"]
+  keys: List<Text> = ["up", "right", "down", "left", "z", "f"]
   match rng.below(10) {
     0..=3 => :key(keys[rng.below(keys.size)])
     4..=6 => :hint
@@ -84,7 +131,7 @@ fn make(tab: BrowserTab, move: Move) {
 }
 
 fn work_in(tab: BrowserTab) -> (List<Text>, Text?) {
-  (tab.texts(css(".strip, .smudge, .award")), tab.stored(:local, "progress"))
+  (tab.texts(css(".strip, .smudge, .award, .crossed, .dead")), tab.stored(:local, "progress"))
 }
 
 test "moves that are shared among three tabs come to the same as they would in one" {

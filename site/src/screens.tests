@@ -1,6 +1,6 @@
 // These tests look for clues and controls that are cut off or covered, in windows of many sizes.
 import test_tabs { BoundingBox, BrowserTab, css, wait }
-import ./helpers { cut, open, pixel_at }
+import ./helpers { crosses, cut, marks, open, pixel_at }
 
 with test_tabs
 
@@ -71,6 +71,57 @@ test "no window cuts off a clue or a control, or puts one over another" {
 
     expect not tab.bounding_boxes(css(".edge")).any(box => box.overlaps(field))
   }
+}
+
+// This field has 13 tickets, the most that any has, and this trail is found to get stuck at the
+// last.
+fn open_far_into_a_dead_end() -> BrowserTab {
+  tab = open("/?field=vast-4568")
+  cut(tab, [:north, :north, :south, :west, :west, :north, :east, :south, :north, :west, :west])
+  cut(tab, [:east])
+  tab.click("Take back")
+  tab
+}
+
+fn are_apart(boxes: [BoundingBox]) -> Bool {
+  boxes.all(box => boxes.count(other => box.overlaps(other)) == 1)
+}
+
+test "no window cuts off or covers a cross, a mark or one of the four tools" {
+  set_time_limit(2m)
+  tab = open_far_into_a_dead_end()
+  expect marks(tab) == [11] and crosses(tab) == [:east]
+  for width in 320..=1440 by 40 {
+    resize(tab, width, [390, 1024, 640][width / 40 % 3])
+    expect not tab.overflows_horizontally(css("html"))
+    expect holds_all(tab, ".stage", ".edge, .edge *")
+    expect holds_all(tab, ".desk", ".desk p, .desk button")
+    expect holds_all(tab, "li:nth-child(11) .turn", "li:nth-child(11) .mark")
+    expect holds_all(tab, ".tools", ".tools button")
+    expect are_apart(tab.bounding_boxes(css(".tools button, .desk, .stage, .tickets")))
+    for part in ["li:nth-child(11) .turn", ".tools > :first-child", ".fork", ".hint"] {
+      expect not tab.overflows_horizontally(css(part))
+    }
+  }
+}
+
+test "at 390 by 800, a dead end and the rules both fit without scrolling" {
+  tab = open_far_into_a_dead_end()
+  cut(tab, [:east])
+  resize(tab, 390, 800)
+  expect tab.has_text(css(".desk"), "a dead end") and tab.bounding_box(css("main")).height <= 800.0
+  tab.click("Rules")
+  wait(500ms)
+  expect holds_all(tab, "main", "dialog") and holds_all(tab, "dialog", "dialog > *")
+}
+
+test "a press too many on Hint lands on Replay" {
+  tab = open("/")
+  resize(tab, each(320, 720, 1280), 800)
+  for _ in 0..5 { tab.click("Hint") }
+  hint = tab.bounding_box("Hint")
+  tab.click("Hint")
+  expect is_inside(hint, tab.bounding_box("Replay"))
 }
 
 test "a dialog that's taller than the window opens at its top" {
