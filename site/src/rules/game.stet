@@ -4,7 +4,7 @@ import ./board { Board }
 import ./clues { Answer }
 import ./grid { Yield }
 import ./hints { Hint }
-import ./plot { Cell, Edge }
+import ./plot { Cell, Edge, Plot }
 import ./progress { Attempt, Ribbon }
 import ./puzzle { Puzzle }
 import ./solver { Objection }
@@ -31,20 +31,33 @@ pub type Game {
   claim every method except [play_again] {
     if old @board.is_solved() { identical(self, old self) }
   }
+  // A patch is reached just by cutting down to it, and is remembered until Play again.
+  claim every pass in @board.passes { @trails.reached.has(pass.rest()) }
+  claim every method except [play_again] {
+    every patch: Plot {
+      @trails.reached.has(patch)
+        == ((old @trails).reached.has(patch) or plot.leaves(@board.passes, patch))
+    }
+  }
+  // Only a hint rules out a patch unexplored, and never one of the answer or the present trail.
+  claim every method except [play_again, take_hint] { @trails.hinted == old @trails.hinted }
+  claim every pass in @puzzle.answer.passes { not @trails.hinted.has(pass.rest()) }
+  claim every pass in @board.passes { not @trails.hinted.has(pass.rest()) }
 
 pub fn Game.new(take puzzle: Puzzle, attempt: Attempt = Attempt {}) -> Game {
   claim identical(result.puzzle, puzzle) and result.ribbon == attempt.ribbon
 
+  // Opening a try adds nothing to what was saved but the patches along its strips.
+  claim every patch: Plot {
+    result.trails.reached.has(patch)
+      == (attempt.trails().reached.has(patch) or plot.leaves(result.board.passes, patch))
+  }
+
+  claim every patch in result.trails.hinted { attempt.trails().hinted.has(patch) }
+
   board = attempt.resume(puzzle.clues)
   var trails = attempt.trails()
-
-  // An older save lists no patches.
-  for pass in board.passes { trails.reach(pass.rest()) }
-
-  // No hint rules out a patch of the answer, or one on the present trail, but an edit could.
-  trails.hinted.retain(
-    patch => not plot.leaves(puzzle.answer.passes, patch) and not plot.leaves(board.passes, patch)
-  )
+  trails.mend(board.passes.map(pass => pass.rest()), puzzle.answer.passes.map(pass => pass.rest()))
 
   Game { board, ribbon: attempt.ribbon, trails, puzzle }
 }
@@ -65,10 +78,18 @@ pub fn Game.cut(edit self, edge: Edge) -> Objection? {
   claim @board.passes
     == if result is none { old @board.passes + [wanted] } else { old @board.passes }
 
+  // A strip that the clues allow is refused just if it leaves a dead end, and then it's crossed.
+  spec is_allowed = solver.objection(old @board.clues, old @board.passes.size, wanted) is none
+  spec is_dead_end = (old self).dead_ends().patches.has(wanted.rest())
+  claim (result is none) == (is_allowed and not is_dead_end)
+  claim (result == :dead_end) == (is_allowed and is_dead_end)
+  claim (result == :dead_end) == (old self).dead_ends().crosses(old @board, edge)
+
   // The right strip is never refused.
   claim if (old @board.passes + [wanted]).is_prefix_of(@puzzle.answer.passes) { result is none }
 
   proof solver.allows_true_pass(@puzzle.clues, @puzzle.answer, @board.passes.size)
+  proof trails.spares_an_answer(@trails, @puzzle.clues, @puzzle.answer, @board.passes.size)
   if @dead_ends().crosses(@board, edge) { return :dead_end }
   objection = @board.cut(edge)
   if objection is none { @trails.reach(@board.standing()) }
@@ -141,6 +162,12 @@ pub fn Game.take_hint(edit self) -> Hint? {
     }
   }
 
+  // It rules out the patch that the first wrong turn left, and no other.
+  claim @trails.hinted == match result {
+    some(:rewind(count)) => old @trails.hinted + [(old @board.passes)[count].rest()]
+    else => old @trails.hinted
+  }
+
   // So hints alone finish any field from any position.
   claim if result is not none { 0 <= @steps_left() < old @steps_left() }
 
@@ -149,6 +176,7 @@ pub fn Game.take_hint(edit self) -> Hint? {
   @ribbon = :bronze
   match hint {
     :rewind(count) => {
+      proof trails.leaves_the_route(@board.clues.field, @puzzle.answer.passes, @board.passes, count)
       @trails.hinted.push(@board.passes[count].rest())
       @board.rewind(count)
     }
@@ -186,7 +214,10 @@ spec fn Game.steps_left(self) -> Int {
 // Gold is on offer again, but only for a field that's been solved, and from the very start.
 pub fn Game.play_again(edit self) {
   claim if old @board.is_solved() {
-    @ribbon == :gold and @board.passes.is_empty() and @board.yields == @board.clues.printed
+    @ribbon == :gold
+      and @board.passes.is_empty()
+      and @board.yields == @board.clues.printed
+      and @trails == Trails {}
   } else {
     identical(self, old self)
   }
@@ -211,11 +242,63 @@ pub proof fn is_won_by_the_answer(game: Game) {
   })
 }
 
-// Saving a game and opening it again loses no strip, digit or ribbon, and adds none.
+// Whatever was pressed or saved, a strip of the answer is never crossed out or marked. So a game
+// that's won has no marks.
+pub proof fn never_rules_out_the_answer(game: Game, turn: Int, edge: Edge) {
+  spec (board, right) = (game.board, game.puzzle.answer.passes)
+
+  require 0 <= turn < right.size
+
+  claim if board.passes.get(turn) == right[turn] { not game.dead_ends().marks(board, turn) }
+  claim if board.standing().pass_along(edge) == right[turn] {
+    not game.dead_ends().crosses(board, edge)
+  }
+
+  trails.spares_an_answer(game.trails, board.clues, game.puzzle.answer, turn)
+}
+
+// A ticket is marked just when its strip left wheat with no way on, and then so is the next.
+pub proof fn marks_what_has_no_way_on(game: Game, turn: Int) {
+  spec (board, known) = (game.board, game.dead_ends())
+
+  require 0 <= turn < board.passes.size
+
+  spec patch = board.passes[turn].rest()
+  claim known.marks(board, turn)
+    == (not patch.is_empty() and trails.has_no_way_on(board.clues, turn + 1, patch, known.patches))
+  claim if known.marks(board, turn) and turn + 1 < board.passes.size {
+    known.marks(board, turn + 1)
+  }
+
+  trails.counts_passes(board.clues.field, board.passes, turn + 1)
+}
+
+// The strips from the fork on are just the marked ones.
+pub proof fn forks_before_the_marks(game: Game, turn: Int) {
+  spec (board, known) = (game.board, game.dead_ends())
+
+  require 0 <= turn < board.passes.size
+
+  claim known.marks(board, turn) == (known.fork(board) is some(count) and count <= turn)
+
+  if turn > 0 {
+    forks_before_the_marks(game, turn - 1)
+    marks_what_has_no_way_on(game, turn - 1)
+  }
+}
+
+// Saving a game and opening it again loses no strip, digit, ribbon or dead end, and adds none.
 pub proof fn outlasts_a_reload(game: Game) {
   spec resumed = Game(game.puzzle, attempt: game.attempt())
   claim resumed.ribbon == game.ribbon and resumed.board.passes == game.board.passes
+  claim resumed.trails == game.trails and resumed.dead_ends() == game.dead_ends()
   claim every cell in game.board.clues.field.cells() {
     resumed.board.yields.at(cell) == game.board.yields.at(cell)
+  }
+
+  spec (present, answer) = (game.board.passes, game.puzzle.answer.passes)
+  prove every patch in game.trails.hinted {
+    not present.map(pass => pass.rest()).has(patch)
+      and not answer.map(pass => pass.rest()).has(patch)
   }
 }

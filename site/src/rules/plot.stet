@@ -105,7 +105,7 @@ pub fn Plot.after(self, passes: [Pass], count: Int) -> Plot {
 }
 
 // Whether one of these passes leaves just this plot standing.
-pub fn leaves(passes: [Pass], plot: Plot) -> Bool { passes.any(pass => pass.rest() == plot) }
+pub spec fn leaves(passes: [Pass], plot: Plot) -> Bool { passes.any(pass => pass.rest() == plot) }
 
 // Whether each pass takes a whole edge of just what the ones before it left in this field.
 pub fn Plot.is_shaved_by(self, passes: [Pass]) -> Bool {
