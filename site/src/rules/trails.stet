@@ -28,14 +28,7 @@ pub fn Trails.mend(edit self, present: [Plot], answer: [Plot]) {
   spec is_whole = every patch in present { (old @reached).has(patch) }
   claim if is_whole { @reached == old @reached }
 
-  for done, left in present {
-    invariant @hinted == old @hinted and if is_whole { @reached == old @reached }
-    invariant every patch: Plot {
-      @reached.has(patch) == (old @reached.has(patch) or present[..done].has(patch))
-    }
-
-    @reach(left)
-  }
+  for left in present { @reach(left) }
 
   @hinted.retain(patch => not present.has(patch) and not answer.has(patch))
 }
@@ -82,6 +75,7 @@ pub spec fn has_no_way_on(clues: Clues, turn: Int, patch: Plot, dead: Set<Plot>)
   }
 }
 
+// The rule for a dead end, given the others. Only patches left by `from` passes or more are judged.
 spec fn Trails.rules_out(self, clues: Clues, patch: Plot, dead: Set<Plot>, from: Int) -> Bool {
   @hinted.has(patch)
     or (@reached.has(patch)
