@@ -68,6 +68,15 @@ These are claims in site/src/rules. They hold for calls that return, and don't r
   (`Board`). The right strip is never refused, and a digit goes on just the smudge that it's given
   for (`Game.cut`, `Game.pencil`). Taking strips back rubs out their digits, and no others
   (`Game.rewind`).
+- **Dead ends.** A patch is one just when a hint ruled it out, or it was reached and each edge is
+  refused or leaves another (`Trails.dead_ends`). In play, only cutting down to a patch reaches it,
+  only a hint's first wrong turn is ruled out, and only Play again forgets either (`Game`). A strip
+  that the clues allow is crossed and refused just when it leaves one (`Game.cut`). Whatever was
+  pressed or saved, no strip of the answer is crossed or marked (`game.never_rules_out_the_answer`).
+  The strips from the fork on are just the marked ones (`game.forks_before_the_marks`), and no trail
+  gets to a later ticket than the one that's worked out, while some trail gets to that one
+  (`trails.fails_by`). That the page shows these, names the right patch's ticket, and goes back to
+  that fork, is only tested.
 - **Winning.** The right strips and digits are a win, and nothing else is
   (`game.is_won_by_the_answer`). That's also just when the field is cleared and every ticket agrees
   with its strip (`board.wins_when_tickets_agree`). Only Play again changes a field that's won.
@@ -79,8 +88,8 @@ These are claims in site/src/rules. They hold for calls that return, and don't r
   and penciling cost nothing. Only playing a won field again brings gold back (`Game`). Recording a
   try keeps the field's best ribbon, and leaves other fields alone (`Progress.record`). That the page
   records each move, under the right field and as won only if it is, is only tested.
-- **Saving.** The record that's saved for a game gives back the same strips, digits and ribbon
-  (`game.outlasts_a_reload`). Recording a try never replaces one that the tab hasn't seen
+- **Saving.** The record that's saved for a game gives back the same strips, digits, ribbon and dead
+  ends (`game.outlasts_a_reload`). Recording a try never replaces one that the tab hasn't seen
   (`Progress.record`). The trip through JSON and the browser's storage, and keeping track of what a
   tab has seen, are only tested.
 - **The rain.** On the animation's timeline, its line never passes a strip that isn't finished, and
@@ -94,14 +103,17 @@ These are claims in site/src/rules. They hold for calls that return, and don't r
   300,000 seeded fields, and the daily ones from 2027 to 2126, have been set once without a panic.
 - That links keep their puzzles. The season and some 600 seeded and daily fields are pinned.
 - That a hint never panics, from generated positions and from every false trail of the season.
+- That dead ends agree with a slow model, over drawn play on the season and twelve seeded fields.
 - The page: dragging, touch, keys, addresses, and the figures in its tickets, buttons and messages.
 - That tabs on one field follow each other, by drawn runs of moves in three tabs.
-- That the edges' sums, the blue tags and the keypad aren't cut off or covered, in windows from 320
-  to 1440 pixels wide.
+- That the edges' sums, the blue tags, the keypad, the tools and a ticket's mark aren't cut off or
+  covered, in windows from 320 to 1440 pixels wide, and that a field of 13 tickets and the rules fit
+  390 by 800 without scrolling.
 - The picture, which is read back from the canvas's pixels on fields of 4 by 4 and 4 by 7: the wheat,
   rain, yields, penciled digits, strip numbers, bearings, and the last digit of each blue tag.
 
-The scenery, the combine and the words on the tags have only been looked at.
+The scenery, the combine, the words on the tags, and how a crossed sum reads have only been
+looked at.
 
 ## The code
 
