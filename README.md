@@ -72,11 +72,11 @@ These are claims in site/src/rules. They hold for calls that return, and don't r
   refused or leaves another (`Trails.dead_ends`). In play, only cutting down to a patch reaches it,
   only a hint's first wrong turn is ruled out, and only Play again forgets either (`Game`). A strip
   that the clues allow is crossed and refused just when it leaves one (`Game.cut`). Whatever was
-  pressed or saved, no strip of the answer is crossed or marked (`game.never_rules_out_the_answer`).
-  The strips from the fork on are just the marked ones (`game.forks_before_the_marks`), and no trail
-  gets to a later ticket than the one that's worked out, while some trail gets to that one
-  (`trails.fails_by`). That the page shows these, names the right patch's ticket, and goes back to
-  that fork, is only tested.
+  pressed or saved, no strip of the answer is crossed or marked in its turn
+  (`game.never_rules_out_the_answer`). The strips from the fork on are just the marked ones
+  (`game.forks_before_the_marks`). The ticket that a patch fails by is the latest that any trail from
+  it gets to (`trails.fails_by`). That the page shows the crosses and marks, names the right patch's
+  ticket, and goes back to that fork, is only tested.
 - **Winning.** The right strips and digits are a win, and nothing else is
   (`game.is_won_by_the_answer`). That's also just when the field is cleared and every ticket agrees
   with its strip (`board.wins_when_tickets_agree`). Only Play again changes a field that's won.
