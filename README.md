@@ -39,6 +39,19 @@ sum. Where SPEC.md is silent, the page decides this:
   message, and it catches up.
 - No font is shipped with the page.
 
+### Further afield
+
+- A field needs the storm if more than one order of strips would fit with the storm removed, and
+  every other clue and rule kept. The season's fields may or may not.
+- Each of the four buttons gives a field that needs the storm, has exactly one answer with it, and
+  shows no weight that could be left out. It opens within a second.
+- New fields are drawn at random from those numbered 200000 to 299999, as in `?field=vast-204711`.
+- Field of the day depends on nothing but the player's date. If the field at `?field=2027-01-10`
+  needs the storm, that's the one. Otherwise it's another, at an address like
+  `?field=2027-01-11-storm`, with the same title and its own saved work.
+- Older links, to a plain date or a number below 100000, keep their puzzles and their saved work,
+  whether or not they need the storm.
+
 ### Dead ends
 
 - A patch is the rectangle of wheat left standing, whatever order of strips left it. One that's been
