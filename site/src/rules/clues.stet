@@ -24,6 +24,11 @@ pub fn Clues.smudges(self) -> List<Cell> {
   @field.cells().filter(cell => @printed.at(cell) is none)
 }
 
+// The same clues, with a storm that doesn't move until the last pass is over.
+pub fn Clues.without_storm(self) -> Clues {
+  Clues { ..self, storm: Storm { pace: @loads.size + 1 } }
+}
+
 // This is the only judge of an answer, for the setter and the player alike.
 pub fn Clues.accept(self, answer: Answer) -> Bool {
   passes = answer.passes

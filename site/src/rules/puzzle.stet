@@ -47,6 +47,16 @@ pub fn Puzzle.of(clues: Clues, answer: Answer) -> Puzzle? {
   Puzzle { clues, answer }
 }
 
+// Whether another order of strips would fit as well, if there were no storm.
+pub fn Puzzle.needs_storm(self) -> Bool {
+  calm = @clues.without_storm()
+  for turn, pass in @answer.passes {
+    if solver.rival(calm, turn, pass) is not none { return true }
+  }
+
+  false
+}
+
 // Whether each smudge is the only one in its strip, and that strip's weight is known.
 fn weighs_every_smudge(clues: Clues, answer: Answer) -> Bool {
   for turn, pass in answer.passes {

@@ -1,3 +1,4 @@
+import ./plot { Edge }
 import ./samples { answer_of, clues_of }
 
 // The north and west edges both weigh 6.
@@ -25,4 +26,15 @@ test "a smudge needs a weight to itself" {
   expect Puzzle.of(clues_of("123 5?8", [17, none]), answer) is not none
   expect Puzzle.of(clues_of("1?3 548", [17, none]), answer) is none
   expect Puzzle.of(clues_of("123 5??", [17, none]), answer) is none
+}
+
+fn needs_storm(loads: List<Int?>, edges: [Edge]) -> Bool {
+  made = Puzzle.of(clues_of(tied, loads, pace: 1), answer_of(tied, edges))
+  (made else panic("that has one answer")).needs_storm()
+}
+
+test "a puzzle doesn't need a storm that only rules out what the weights do" {
+  expect needs_storm([none, none, none], [:west, :west, :west])
+  expect needs_storm([6, none, none], [:west, :west, :west])
+  expect not needs_storm([none, none, 11], [:west, :west, :west])
 }

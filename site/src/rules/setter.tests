@@ -126,6 +126,44 @@ test "the first twenty fields of each size have one answer, and need every weigh
   expect_fair(:wild(Acreage.all[each(0..3)], Seed(each(0..20))))
 }
 
+// How many orders of strips would fit if there were no storm. This model never looks at the storm.
+fn count_calm_orders(clues: Clues, standing: [Cell], turn: Int) -> Int {
+  if turn == clues.loads.size {
+    return if standing.is_empty() { 1 } else { 0 }
+  }
+
+  (first, last) = (standing.first() else return 0, standing[standing.size - 1])
+  var count = 0
+  for strip in Set.of([
+    standing.filter(cell => cell.row == first.row),
+    standing.filter(cell => cell.row == last.row),
+    standing.filter(cell => cell.column == first.column),
+    standing.filter(cell => cell.column == last.column),
+  ]) {
+    if count_fillings(clues, strip, clues.loads[turn]) == 0 { continue }
+    count += count_calm_orders(clues, standing.filter(cell => not strip.has(cell)), turn + 1)
+  }
+
+  count
+}
+
+fn calm_orders(clues: Clues) -> Int { count_calm_orders(clues, clues.field.cells(), 0) }
+
+test "a field needs the storm just when brute force finds a second order" (field: Field) {
+  made = field.puzzle()
+  expect made.needs_storm() == (calm_orders(made.clues) > 1)
+}
+
+test "field 1 needs the storm, and field 5 doesn't" {
+  (first, fifth) = (Field.season(:paddock).puzzle(), Field.season(:lark).puzzle())
+  expect first.needs_storm() and calm_orders(first.clues) > 1
+  expect not fifth.needs_storm() and calm_orders(fifth.clues) == 1
+
+  // These strips are A1–D1, D2–D4, A4–C4, A2–A3, B3–C3 and B2–C2.
+  other = answer_of("9441 8579 2417 5468", [:north, :east, :south, :west, :south, :north])
+  expect first.clues.without_storm().accept(other) and not first.clues.accept(other)
+}
+
 // In this field, the north and west edges both weigh 6.
 fn revealed(edges: [Edge], pace: Int = 99) -> List<Int?>? {
   var clues = clues_of("123 548", List.filled(edges.size, none), pace: pace)
