@@ -2,6 +2,7 @@
 import test_tabs { BrowserTab, TestColor, css, open_blank_tab, role, wait }
 import ./rules/farm { Field }
 import ./rules/plot { Edge, Plot }
+import ./rules/puzzle { Puzzle }
 import ./scene/layout { Layout, Point, tile }
 
 // Opens the page with few frames a second, since painting them is most of what a test costs.
@@ -46,11 +47,13 @@ pub fn marks(tab: BrowserTab) -> List<Int> {
   shown
 }
 
-// The rows and columns of the field that the tab's address names.
-fn plot_of(tab: BrowserTab) -> Plot {
+// The puzzle that the tab's address names.
+pub fn puzzle_of(tab: BrowserTab) -> Puzzle {
   key = tab.address().strip_prefix("/?field=") else panic("the address names a field")
-  (Field.from_key(key) else panic("there's no field {key}")).puzzle().clues.field
+  (Field.from_key(key) else panic("there's no field {key}")).puzzle()
 }
+
+fn plot_of(tab: BrowserTab) -> Plot { puzzle_of(tab).clues.field }
 
 // The page measures its canvas in whole pixels.
 pub fn layout_of(tab: BrowserTab) -> Layout {

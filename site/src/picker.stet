@@ -39,7 +39,7 @@ pub view Picker(on.close) {
     <div class="fields pairs">
       <button on.click={choose_today()}>"Field of the day"</button>
       for acreage in Acreage.all {
-        <button on.click={choose(:wild(acreage, Seed(Random.below(seed_count))))}>
+        <button on.click={choose(Field.drawn(acreage, Seed(Random.below(seed_count))))}>
           "New {acreage.name} field"
         </button>
       }

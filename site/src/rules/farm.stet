@@ -13,6 +13,8 @@ pub fn Acreage.recipe(self) -> Recipe {
   }
 }
 
+fn Acreage.stormy_recipe(self) -> Recipe { Recipe { ..@recipe(), must_need_storm: true } }
+
 // The seeds were picked by hand. The first four fields teach one thing each, and after those the
 // false trails grow.
 pub table SeasonField | title: Str | rows: Int | columns: Int | pace: Int | smudges: Int
@@ -35,15 +37,31 @@ pub const seed_count = 100_000
 
 pub type Seed = Int where 0 <= it < seed_count
 
-pub type Field = season(SeasonField) | daily(Date) | wild(Acreage, Seed)
+// The seeds between Seed's and these are those of the days from 1970 to 2243.
+const first_stormy_seed = 200_000
+
+pub type StormySeed = Int where first_stormy_seed <= it < first_stormy_seed + seed_count
+
+// A stormy field always needs the storm. No button gives a plain wild one, but older links do.
+pub type Field =
+  | season(SeasonField)
+  | daily(Date)
+  | wild(Acreage, Seed)
+  | stormy_wild(Acreage, StormySeed)
 
 pub fn SeasonField.number(self) -> Int { Int(self) + 1 }
+
+// The new field of this size that a random draw gives.
+pub fn Field.drawn(acreage: Acreage, draw: Seed) -> Field {
+  :stormy_wild(acreage, first_stormy_seed + draw)
+}
 
 pub fn Field.puzzle(self) -> Puzzle {
   match self {
     :season(field) => setter.set_puzzle(field.recipe(), field.seed)
     :daily(day) => setter.set_puzzle(Acreage.broad.recipe(), seed_count + day.day_number())
     :wild(acreage, seed) => setter.set_puzzle(acreage.recipe(), seed)
+    :stormy_wild(acreage, seed) => setter.set_puzzle(acreage.stormy_recipe(), seed)
   }
 }
 
@@ -63,6 +81,7 @@ pub fn Field.title(self) -> Text {
     :season(field) => "{field.number()}. {field.title}"
     :daily(day) => "Field of the day, {day}"
     :wild(acreage, seed) => "A {acreage.name} field, no. {seed}"
+    :stormy_wild(acreage, seed) => "A {acreage.name} field, no. {seed}"
   }
 }
 
@@ -72,13 +91,16 @@ pub fn Field.key(self) -> Text {
     :season(field) => "{field.number()}"
     :daily(day) => "{day}"
     :wild(acreage, seed) => "{acreage.name}-{seed}"
+    :stormy_wild(acreage, seed) => "{acreage.name}-{seed}"
   }
 }
 
 pub fn Field.from_key(key: Str) -> Field? {
   if Date.parse(key) is some(day) { return :daily(day) }
-  if key.cut('-') is (name, some(seed)) {
-    return :wild(try Acreage.from_name(name), try Seed.of(try seed.to_int()))
+  if key.cut('-') is (name, some(digits)) {
+    (acreage, number) = (try Acreage.from_name(name), try digits.to_int())
+    if StormySeed.of(number) is some(seed) { return :stormy_wild(acreage, seed) }
+    return :wild(acreage, try Seed.of(number))
   }
 
   :season(try SeasonField.all.first_where(field => key == "{field.number()}"))

@@ -9,6 +9,12 @@ test "a key that names no field is refused" {
   expect Field.from_key(key) is none
 }
 
+test "new fields are numbered from 200000 to 299999" {
+  expect Field.drawn(:small, 0).key() == "small-200000"
+  expect Field.drawn(:vast, 99_999).title() == "A vast field, no. 299999"
+  expect Field.from_key(each("small-199999", "vast-300000")) is none
+}
+
 test "every size of field can be set" {
   acreage = each(Acreage.small, Acreage.broad, Acreage.vast)
   clues = Field.wild(acreage, each(0..5)).puzzle().clues
@@ -71,4 +77,17 @@ test "six hundred more links keep their puzzles, and no two share one" {
   puzzles = keys.map(key => linked(key))
   expect Set.of(puzzles).size == 600
   expect codec.hex(sha256.sha256(puzzles.join("\n"))[..8]) == "420cadda257f3d33"
+}
+
+// These were first published with the fields that need the storm.
+test "the links to stormy fields keep their puzzles, and no two share one" {
+  expect linked("small-200000") == "?3866 25542 89326 ?8685 | ? 20 14 14 14 8 ? | every 3"
+  var keys = List<Text>()
+  for acreage in Acreage.all {
+    for seed in 200_000..200_050 { keys.push("{acreage.name}-{seed}") }
+  }
+
+  puzzles = keys.map(key => linked(key))
+  expect Set.of(puzzles).size == keys.size
+  expect codec.hex(sha256.sha256(puzzles.join("\n"))[..8]) == "1ef0094b2d982d7b"
 }

@@ -8,8 +8,17 @@ import ./solver
 import ./storm { Pace, Storm }
 
 // Each strip is sown up to `sowings` times, in search of a tie with another edge. Of `drafts`
-// puzzles, the setter keeps the one with the most false trails.
-pub data Recipe { rows: Int, columns: Int, pace: Pace, smudges: Size, sowings: Int, drafts: Int }
+// puzzles, the setter keeps the one with the most false trails. With `must_need_storm`, a draft
+// that could be solved without the storm doesn't count.
+pub data Recipe {
+  rows: Int,
+  columns: Int,
+  pace: Pace,
+  smudges: Size,
+  sowings: Int,
+  drafts: Int,
+  must_need_storm: Bool = false,
+}
 
 fn Recipe.field(self) -> Plot { Plot { top: 0, left: 0, bottom: @rows, right: @columns } }
 
@@ -23,7 +32,8 @@ pub fn set_puzzle(recipe: Recipe, seed: Int) -> Puzzle {
   while drafts.size < recipe.drafts {
     invariant every kept in drafts { kept.clues.field == recipe.field() }
 
-    if draft(recipe, edit rng) is some(made) { drafts.push(made) }
+    made = draft(recipe, edit rng) else continue
+    if not recipe.must_need_storm or made.needs_storm() { drafts.push(made) }
   }
 
   drafts.max_by(made => count_trails(made.clues, 0, made.clues.field)) else panic("no drafts")

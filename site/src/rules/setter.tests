@@ -154,6 +154,12 @@ test "a field needs the storm just when brute force finds a second order" (field
   expect made.needs_storm() == (calm_orders(made.clues) > 1)
 }
 
+test "a new field of any size needs the storm, has one answer, and needs every weight" {
+  field = Field.drawn(Acreage.all[each(0..3)], Seed(each(0..30)))
+  expect calm_orders(field.puzzle().clues) > 1
+  expect_fair(field)
+}
+
 test "field 1 needs the storm, and field 5 doesn't" {
   (first, fifth) = (Field.season(:paddock).puzzle(), Field.season(:lark).puzzle())
   expect first.needs_storm() and calm_orders(first.clues) > 1
