@@ -15,7 +15,7 @@ pub view Picker(on.close) {
   }
 
   fn choose_today() {
-    if locale.local_date(Clock.now()) is some(today) { choose(:daily(today)) }
+    if locale.local_date(Clock.now()) is some(today) { choose(Field.of_the_day(today)) }
   }
 
   <dialog.Dialog aria-label="Choose a field" on.close={on.close()}>

@@ -1,5 +1,7 @@
+import clock { FakeClock }
 import test_tabs { BrowserTab, css }
-import ./helpers { open, puzzle_of }
+import time
+import ./helpers { cut, message, open, puzzle_of, strips }
 import ./rules/board { Board }
 import ./words
 
@@ -38,4 +40,59 @@ test "twenty new fields of a size all differ, keep its shape, and need the storm
   }
 
   expect crops.size == 20
+}
+
+fn noon_on(day: Str) -> FakeClock {
+  FakeClock { ms: (time.parse("{day}T12:00:00Z") else panic("that's a date")).ms() }
+}
+
+test "a day whose field already needs the storm keeps it" with Clock = noon_on("2027-01-10") {
+  tab = open("/")
+  press(tab, "Field of the day")
+  expect tickets(tab) == "26 16 ? 15 10 ? 13 8" and tab.is_visible("Field of the day, 2027-01-10")
+  expect tab.address() == "/?field=2027-01-10"
+  cut(tab, [:east, :south, :west, :east, :south, :east])
+  expect message(tab)
+    == "Not the east edge. The rain reaches column B after this pass, so all of it has to go now."
+  cut(tab, [:west, :east, :west])
+  for (cell, digit) in [("C2", "3"), ("D2", "1"), ("F3", "6"), ("C4", "2")] {
+    tab.click("{cell}: ?")
+    tab.press(digit)
+  }
+
+  expect tab.texts(css(".award")) == ["Gold, for never a wrong turn"]
+}
+
+test "two browsers get one field, and a second press keeps the strips"
+    with Clock = noon_on("2027-01-19") {
+  (tab, friend) = (open("/"), open("/", browser: "friend's"))
+  press(tab, "Field of the day")
+  press(friend, "Field of the day")
+  expect tickets(tab) == "38 ? 29 15 28 ? 21" and tickets(friend) == tickets(tab)
+  cut(tab, [:east, :east])
+  press(tab, "Field of the day")
+  expect strips(tab) == ["F1–F5", "E1–E5"]
+  cut(tab, [:east])
+  expect message(tab)
+    == "Not the east edge. The rain reaches column A after this pass, so all of it has to go now."
+}
+
+test "any other day gets a new field, and its old link keeps its puzzle and its strips"
+    with Clock = noon_on("2027-01-11") {
+  tab = open("/?field=2027-01-11")
+  cut(tab, [:west, :west])
+  press(tab, "Field of the day")
+  expect tab.address() == "/?field=2027-01-11-storm" and puzzle_of(tab).needs_storm()
+  expect tab.is_visible("Field of the day, 2027-01-11")
+  expect tickets(tab) == "? 16 ? 21 13 21 8 ?" and strips(tab).is_empty()
+  tab.click("Hint")
+
+  (pressed, linked) = (open("/", browser: "friend's"), open(tab.address(), browser: "cousin's"))
+  press(pressed, "Field of the day")
+  expect tickets(pressed) == tickets(tab) and tickets(linked) == tickets(tab)
+
+  tab.visit("/?field=2027-01-11")
+  expect tickets(tab) == "? 20 26 17 19 13 ?" and strips(tab) == ["A1–A5", "B1–B5"]
+  press(tab, "Field of the day")
+  expect strips(tab).size == 1
 }

@@ -46,10 +46,16 @@ pub type StormySeed = Int where first_stormy_seed <= it < first_stormy_seed + se
 pub type Field =
   | season(SeasonField)
   | daily(Date)
+  | stormy_daily(Date)
   | wild(Acreage, Seed)
   | stormy_wild(Acreage, StormySeed)
 
 pub fn SeasonField.number(self) -> Int { Int(self) + 1 }
+
+// A day keeps its plain field if that needs the storm.
+pub fn Field.of_the_day(day: Date) -> Field {
+  if Field.daily(day).puzzle().needs_storm() { :daily(day) } else { :stormy_daily(day) }
+}
 
 // The new field of this size that a random draw gives.
 pub fn Field.drawn(acreage: Acreage, draw: Seed) -> Field {
@@ -59,11 +65,14 @@ pub fn Field.drawn(acreage: Acreage, draw: Seed) -> Field {
 pub fn Field.puzzle(self) -> Puzzle {
   match self {
     :season(field) => setter.set_puzzle(field.recipe(), field.seed)
-    :daily(day) => setter.set_puzzle(Acreage.broad.recipe(), seed_count + day.day_number())
+    :daily(day) => setter.set_puzzle(Acreage.broad.recipe(), seed_of(day))
+    :stormy_daily(day) => setter.set_puzzle(Acreage.broad.stormy_recipe(), seed_of(day))
     :wild(acreage, seed) => setter.set_puzzle(acreage.recipe(), seed)
     :stormy_wild(acreage, seed) => setter.set_puzzle(acreage.stormy_recipe(), seed)
   }
 }
+
+fn seed_of(day: Date) -> Int { seed_count + day.day_number() }
 
 fn SeasonField.recipe(self) -> Recipe {
   Recipe {
@@ -79,7 +88,7 @@ fn SeasonField.recipe(self) -> Recipe {
 pub fn Field.title(self) -> Text {
   match self {
     :season(field) => "{field.number()}. {field.title}"
-    :daily(day) => "Field of the day, {day}"
+    :daily(day) | :stormy_daily(day) => "Field of the day, {day}"
     :wild(acreage, seed) => "A {acreage.name} field, no. {seed}"
     :stormy_wild(acreage, seed) => "A {acreage.name} field, no. {seed}"
   }
@@ -90,6 +99,7 @@ pub fn Field.key(self) -> Text {
   match self {
     :season(field) => "{field.number()}"
     :daily(day) => "{day}"
+    :stormy_daily(day) => "{day}-storm"
     :wild(acreage, seed) => "{acreage.name}-{seed}"
     :stormy_wild(acreage, seed) => "{acreage.name}-{seed}"
   }
@@ -97,6 +107,7 @@ pub fn Field.key(self) -> Text {
 
 pub fn Field.from_key(key: Str) -> Field? {
   if Date.parse(key) is some(day) { return :daily(day) }
+  if key.strip_suffix("-storm") is some(date) { return :stormy_daily(try Date.parse(date)) }
   if key.cut('-') is (name, some(digits)) {
     (acreage, number) = (try Acreage.from_name(name), try digits.to_int())
     if StormySeed.of(number) is some(seed) { return :stormy_wild(acreage, seed) }

@@ -15,6 +15,10 @@ test "new fields are numbered from 200000 to 299999" {
   expect Field.from_key(each("small-199999", "vast-300000")) is none
 }
 
+test "only a date has a storm after it" {
+  expect Field.from_key(each("-storm", "1-storm", "vast-7-storm", "2027-01-11-storm-storm")) is none
+}
+
 test "every size of field can be set" {
   acreage = each(Acreage.small, Acreage.broad, Acreage.vast)
   clues = Field.wild(acreage, each(0..5)).puzzle().clues
@@ -82,6 +86,8 @@ test "six hundred more links keep their puzzles, and no two share one" {
 // These were first published with the fields that need the storm.
 test "the links to stormy fields keep their puzzles, and no two share one" {
   expect linked("small-200000") == "?3866 25542 89326 ?8685 | ? 20 14 14 14 8 ? | every 3"
+  expect linked("2027-01-11-storm")
+    == "9?3?24 324393 776387 7584?? 795225 | ? 16 ? 21 13 21 8 ? | every 3"
   var keys = List<Text>()
   for acreage in Acreage.all {
     for seed in 200_000..200_050 { keys.push("{acreage.name}-{seed}") }
@@ -90,4 +96,14 @@ test "the links to stormy fields keep their puzzles, and no two share one" {
   puzzles = keys.map(key => linked(key))
   expect Set.of(puzzles).size == keys.size
   expect codec.hex(sha256.sha256(puzzles.join("\n"))[..8]) == "1ef0094b2d982d7b"
+}
+
+// A player whose page is newer than a friend's still has to get the same field of the day.
+test "each day of 2027 keeps the field that its button gave, and no two share one" {
+  days = (Date.of(2027, 1, 1) else panic("that's a date")).through(
+    Date.of(2027, 12, 31) else panic("that's a date")
+  )
+  puzzles = days.map(day => linked(Field.of_the_day(day).key()))
+  expect Set.of(puzzles).size == 365
+  expect codec.hex(sha256.sha256(puzzles.join("\n"))[..8]) == "a2a92f487973ffba"
 }

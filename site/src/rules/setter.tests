@@ -1,3 +1,4 @@
+import time { Date }
 import ./farm { Acreage, Field, SeasonField, Seed }
 import ./plot { Cell }
 import ./samples { answer_of, clues_of }
@@ -158,6 +159,22 @@ test "a new field of any size needs the storm, has one answer, and needs every w
   field = Field.drawn(Acreage.all[each(0..3)], Seed(each(0..30)))
   expect calm_orders(field.puzzle().clues) > 1
   expect_fair(field)
+}
+
+fn expect_stormy_day(day: Date) {
+  field = Field.of_the_day(day)
+  expect calm_orders(field.puzzle().clues) > 1
+  expect_fair(field)
+  expect (field == Field.daily(day)) == (calm_orders(Field.daily(day).puzzle().clues) > 1)
+  expect field.title() == "Field of the day, {day}"
+}
+
+test "any day's field needs the storm, and is the plain one if that does" (day: Date) {
+  expect_stormy_day(day)
+}
+
+test "each day of January 2027 has a field that needs the storm" {
+  expect_stormy_day(Date.of(2027, 1, each(1..32)) else panic("that's a date"))
 }
 
 test "field 1 needs the storm, and field 5 doesn't" {
