@@ -36,6 +36,7 @@ pub view Picker(on.close) {
       }
     </div>
     <h2>"Further afield"</h2>
+    <p>"None of these can be solved without the storm."</p>
     <div class="fields pairs">
       <button on.click={choose_today()}>"Field of the day"</button>
       for acreage in Acreage.all {

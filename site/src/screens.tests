@@ -131,3 +131,49 @@ test "a dialog that's taller than the window opens at its top" {
   wait(500ms)
   expect is_inside(tab.bounding_boxes(css("dialog h2"))[0], tab.bounding_box(css("dialog")))
 }
+
+const promise = "None of these can be solved without the storm."
+
+// The dialog may have to scroll, which the focus makes it do.
+fn expect_promise_in_view(tab: BrowserTab) {
+  tab.focus("Close")
+  target = css("dialog p", text: promise)
+  (line, heading) = (tab.bounding_box(target), tab.bounding_box(css("h2", text: "Further afield")))
+  expect heading.y + heading.height <= line.y
+  expect line.y + line.height <= tab.bounding_box("Field of the day").y
+  expect is_inside(line, tab.bounding_box(css("dialog")))
+  expect are_apart(tab.bounding_boxes(css("dialog :is(h2, p, button)")))
+  expect not tab.overflows_horizontally(target) and not tab.overflows_horizontally(css("dialog"))
+}
+
+test "no window cuts off or covers the line under Further afield" {
+  set_time_limit(2m)
+  tab = open("/")
+  tab.click("Fields")
+  for width in 320..=1440 by 80 {
+    height = [390, 1024, 640][width / 80 % 3]
+    resize(tab, width, height)
+    tab.focus(css(".field", showing: "Home Paddock"))
+    expect_promise_in_view(tab)
+    window = BoundingBox { x: 0.0, y: 0.0, width: F64(width), height: F64(height) }
+    expect is_inside(tab.bounding_box(css("dialog")), window)
+  }
+}
+
+test "the four buttons under that line can be pressed, on a small phone and in a wide window" {
+  (width, height) = each((320, 568), (1280, 800))
+  tab = open("/")
+  resize(tab, width, height)
+  for (button, title) in [
+    ("Field of the day", "Field of the day, "),
+    ("New small field", "A small field, "),
+    ("New broad field", "A broad field, "),
+    ("New vast field", "A vast field, "),
+  ] {
+    tab.click("Fields")
+    wait(500ms)
+    expect_promise_in_view(tab)
+    tab.click(button)
+    expect tab.has_text(css("hgroup p"), title)
+  }
+}
