@@ -26,7 +26,20 @@ pub fn Clues.smudges(self) -> List<Cell> {
 
 // The same clues, with a storm that doesn't move until the last pass is over.
 pub fn Clues.without_storm(self) -> Clues {
+  claim identical(result, Clues { ..self, storm: result.storm })
+  claim every passes_done in 0..=@loads.size { result.storm.front(passes_done) == 0 }
+
   Clues { ..self, storm: Storm { pace: @loads.size + 1 } }
+}
+
+// Whether this order of strips would fit if there were no storm, with some digits in the smudges.
+pub spec fn Clues.fit_but_for_the_storm(self, passes: [Pass]) -> Bool {
+  passes.size == @loads.size
+    and @field.is_shaved_by(passes)
+    and @field.after(passes, passes.size).is_empty()
+    and every turn, ticket in @loads {
+      if ticket is some(load) { @printed.has_room_for(passes[turn].strip().cells(), load) }
+    }
 }
 
 // This is the only judge of an answer, for the setter and the player alike.

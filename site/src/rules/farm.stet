@@ -52,17 +52,30 @@ pub type Field =
 
 pub fn SeasonField.number(self) -> Int { Int(self) + 1 }
 
+// That the setter finds a puzzle at all is only tested.
+spec fn Field.needs_storm(self) -> Bool {
+  if @puzzle() returns made { made.needs_storm() }
+}
+
 // A day keeps its plain field if that needs the storm.
 pub fn Field.of_the_day(day: Date) -> Field {
+  claim result.needs_storm()
+  claim result == Field.daily(day) or result == Field.stormy_daily(day)
+  claim if Field.daily(day).needs_storm() { result == Field.daily(day) }
+
   if Field.daily(day).puzzle().needs_storm() { :daily(day) } else { :stormy_daily(day) }
 }
 
 // The new field of this size that a random draw gives.
 pub fn Field.drawn(acreage: Acreage, draw: Seed) -> Field {
+  claim result.needs_storm()
+
   :stormy_wild(acreage, first_stormy_seed + draw)
 }
 
 pub fn Field.puzzle(self) -> Puzzle {
+  claim if self is :stormy_daily(_) | :stormy_wild(_, _) { result.needs_storm() }
+
   match self {
     :season(field) => setter.set_puzzle(field.recipe(), field.seed)
     :daily(day) => setter.set_puzzle(Acreage.broad.recipe(), seed_of(day))

@@ -22,6 +22,11 @@ pub fn Grid.could_weigh(self, cells: [Cell], load: Int) -> Bool {
   gaps * least_yield <= load - @total(cells) <= gaps * greatest_yield
 }
 
+// What `could_weigh` means: the load is from the least to the most that these cells could weigh.
+pub spec fn Grid.has_room_for(self, cells: [Cell], load: Int) -> Bool {
+  @total(cells) + @gaps(cells) <= load <= @total(cells) + 9 * @gaps(cells)
+}
+
 // Whether this has a yield for each of these cells, and changes none that `smudged` has.
 pub fn Grid.restores(self, smudged: Grid, cells: [Cell]) -> Bool {
   cells.all(

@@ -1,7 +1,7 @@
 // A puzzle is a set of clues that has exactly one answer.
 import ./clues { Answer, Clues }
 import ./grid
-import ./plot { Cell }
+import ./plot { Cell, Pass }
 import ./solver
 
 pub type Puzzle { pub readonly clues: Clues, pub readonly answer: Answer }
@@ -49,12 +49,55 @@ pub fn Puzzle.of(clues: Clues, answer: Answer) -> Puzzle? {
 
 // Whether another order of strips would fit as well, if there were no storm.
 pub fn Puzzle.needs_storm(self) -> Bool {
+  claim if result {
+    any other: List<Pass> {
+      @clues.fit_but_for_the_storm(other) and other != @answer.passes
+    }
+  }
+
+  claim if not result {
+    every other: Answer {
+      if @clues.without_storm().accept(other) { other.passes == @answer.passes }
+    }
+  }
+
   calm = @clues.without_storm()
+  prove calm.accept(@answer)
   for turn, pass in @answer.passes {
-    if solver.rival(calm, turn, pass) is not none { return true }
+    if solver.rival(calm, turn, pass) is some(rival) {
+      proof rival_makes_an_order(calm, @answer, turn, rival)
+      return true
+    }
+  }
+
+  prove every other: Answer {
+    if calm.accept(other) { other.passes == @answer.passes }
+  } by {
+    solver.forced_passes_agree(calm, @answer, other, @answer.passes.size)
   }
 
   false
+}
+
+// The answer's passes up to a fork, and then a rival's, fit from the first ticket to the last.
+proof fn rival_makes_an_order(clues: Clues, known: Answer, fork: Int, rival: [Pass]) {
+  require clues.accept(known) and 0 <= fork < known.passes.size
+  require solver.is_way_on(clues, fork, known.passes[fork].standing, rival)
+  claim clues.fit_but_for_the_storm(known.passes[..fork] + rival)
+
+  spec passes = known.passes[..fork] + rival
+  plot.strips_lie_inside(clues.field, known.passes)
+  prove every turn, ticket in clues.loads {
+    if ticket is some(load) {
+      clues.printed.has_room_for(passes[turn].strip().cells(), load)
+    }
+  } by {
+    if turn < fork {
+      grid.allows_true_weight(clues.printed, known.yields, known.passes[turn].strip().cells())
+    } else {
+      prove solver.objection(clues, turn, rival[turn - fork]) is none
+    }
+  }
 }
 
 // Whether each smudge is the only one in its strip, and that strip's weight is known.

@@ -26,11 +26,15 @@ fn Recipe.field(self) -> Plot { Plot { top: 0, left: 0, bottom: @rows, right: @c
 pub fn set_puzzle(recipe: Recipe, seed: Int) -> Puzzle {
   // The timeline's claims are about a field that starts at column 0.
   claim result.clues.field == Plot { top: 0, left: 0, bottom: recipe.rows, right: recipe.columns }
+  claim if recipe.must_need_storm { result.needs_storm() }
 
   var rng = random.new(seed)
   var drafts = List<Puzzle>()
   while drafts.size < recipe.drafts {
     invariant every kept in drafts { kept.clues.field == recipe.field() }
+    invariant if recipe.must_need_storm {
+      every kept in drafts { kept.needs_storm() }
+    }
 
     made = draft(recipe, edit rng) else continue
     if not recipe.must_need_storm or made.needs_storm() { drafts.push(made) }

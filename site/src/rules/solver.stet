@@ -65,6 +65,17 @@ spec fn leads_to(clues: Clues, answer: Answer, turn: Int, standing: Plot) -> Boo
     and clues.field.after(answer.passes, turn) == standing
 }
 
+// Whether these passes clear what's standing with the tickets from `turn` on, and none is refused.
+pub spec fn is_way_on(clues: Clues, turn: Int, standing: Plot, passes: [Pass]) -> Bool {
+  turn >= 0
+    and turn + passes.size == clues.loads.size
+    and standing.is_shaved_by(passes)
+    and standing.after(passes, passes.size).is_empty()
+    and every step, pass in passes {
+      objection(clues, turn + step, pass) returns _ and objection(clues, turn + step, pass) is none
+    }
+}
+
 // One way to cut what's standing with the tickets from `turn` on, if there is any.
 pub fn finish(clues: Clues, turn: Int, standing: Plot) -> List<Pass>? {
   require turn >= 0
@@ -72,6 +83,10 @@ pub fn finish(clues: Clues, turn: Int, standing: Plot) -> List<Pass>? {
   // The search never misses a correct answer.
   claim if result is none {
     every answer: Answer { not leads_to(clues, answer, turn, standing) }
+  }
+
+  claim if turn <= clues.loads.size and result is some(passes) {
+    is_way_on(clues, turn, standing, passes)
   }
 
   if turn >= clues.loads.size {
@@ -93,6 +108,9 @@ pub fn finish(clues: Clues, turn: Int, standing: Plot) -> List<Pass>? {
 pub fn rival(clues: Clues, turn: Int, taken: Pass) -> List<Pass>? {
   require 0 <= turn < clues.loads.size
   claim if result is none { is_forced(clues, turn, taken) }
+  claim if result is some(passes) {
+    is_way_on(clues, turn, taken.standing, passes) and passes[0] != taken
+  }
 
   for pass in options(clues, turn, taken.standing) {
     if pass != taken and finish(clues, turn + 1, pass.rest()) is some(later) {
