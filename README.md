@@ -9,8 +9,9 @@ just ahead of the rain.
 - **Restore a smudge** by tapping it, and then pressing or typing a digit. Backspace or 0 rubs it out.
 - **Go back** with Take back or Z, or press a ticket to return to that pass.
 - **Dead ends** that you've found are crossed out, and Back to the fork or F takes you out of one.
-- **Fields** has a season of twelve, a field of the day, and new fields in three sizes. Each has
-  its own address, and your work on it is saved in the browser.
+- **Fields** has a season of twelve, and further afield, where the storm is always needed, a field
+  of the day and new fields in three sizes. Each has its own address, and your work on it is saved
+  in the browser.
 - A field wins gold with no strip taken back and no hint, silver with no hint, and otherwise bronze.
 
 It's written in Stet, whose pages are experimental. It has only been tried in Chromium.
@@ -46,8 +47,8 @@ sum. Where SPEC.md is silent, the page decides this:
 - Each of the four buttons gives a field that needs the storm, has exactly one answer with it, and
   shows no weight that could be left out. It opens within a second.
 - New fields are drawn at random from those numbered 200000 to 299999, as in `?field=vast-204711`.
-- Field of the day depends on nothing but the player's date. If the field at `?field=2027-01-10`
-  needs the storm, that's the one. Otherwise it's another, at an address like
+- Field of the day depends on nothing but the player's date. A day keeps the field at its plain
+  address, as in `?field=2027-01-10`, if that needs the storm. Otherwise it gets another, as in
   `?field=2027-01-11-storm`, with the same title and its own saved work.
 - Older links, to a plain date or a number below 100000, keep their puzzles and their saved work,
   whether or not they need the storm.
@@ -77,6 +78,11 @@ These are claims in site/src/rules. They hold for calls that return, and don't r
   one strip for each ticket, is accepted (`clues.keeps_the_rules`, `clues.asks_nothing_more`).
 - **One answer.** Every puzzle has exactly one, in both its strips and its yields (`Puzzle`). That's
   checked at run time for each draft of the setter's, and the check is proved to let no other kind by.
+- **The storm is needed.** Without it, a second order of strips would fit the field that's chosen
+  for any day, or for any size and random draw (`Field.of_the_day`, `Field.drawn`). The setter checks
+  that for each draft, and the check is proved to be right both when it says yes and when it says no
+  (`Puzzle.needs_storm`). A day's field follows from its date alone, and is its plain one if that
+  needs the storm. That the buttons open these fields, by the player's own date, is only tested.
 - **Moves.** None cuts a cell twice, leaves standing crop in the rain, or changes a printed yield
   (`Board`). The right strip is never refused, and a digit goes on just the smudge that it's given
   for (`Game.cut`, `Game.pencil`). Taking strips back rubs out their digits, and no others
@@ -113,20 +119,26 @@ These are claims in site/src/rules. They hold for calls that return, and don't r
 
 - That the setter finds a puzzle at all, and shows no weight that could be left out. The season, and
   a sample of seeded and daily fields, are compared with a brute-force search. Outside the tests, all
-  300,000 seeded fields, and the daily ones from 2027 to 2126, have been set once without a panic.
-- That links keep their puzzles. The season and some 600 seeded and daily fields are pinned.
+  300,000 older seeded fields, and the plain daily ones from 2027 to 2126, have been set once without
+  a panic.
+- That the buttons further afield keep each kind's size, pace and smudges, and give different fields.
+  Outside the tests, all 300,000 new fields and the days from 2027 to 2126 went once through a separate
+  solver. Each needed the storm and every weight, and had one answer, and no two of a kind were alike.
+- That links keep their puzzles. The season and some 900 seeded and daily fields are pinned.
 - That a hint never panics, from generated positions and from every false trail of the season.
 - That dead ends agree with a slow model, over drawn play on the season and twelve seeded fields.
 - The page: dragging, touch, keys, addresses, and the figures in its tickets, buttons and messages.
 - That tabs on one field follow each other, by drawn runs of moves in three tabs.
-- That the edges' sums, the blue tags, the keypad, the tools and a ticket's mark aren't cut off or
-  covered, in windows from 320 to 1440 pixels wide, and that a field of 13 tickets and the rules fit
-  390 by 800 without scrolling.
+- That the edges' sums, the blue tags, the keypad, the tools, a ticket's mark and the line under
+  Further afield aren't cut off or covered, in windows from 320 to 1440 pixels wide, and that a field
+  of 13 tickets and the rules fit 390 by 800 without scrolling.
 - The picture, which is read back from the canvas's pixels on fields of 4 by 4 and 4 by 7: the wheat,
   rain, yields, penciled digits, strip numbers, bearings, and the last digit of each blue tag.
 
 The scenery, the combine, the words on the tags, and how a crossed sum reads have only been
-looked at.
+looked at. How soon a field opens was timed by hand in Chromium. A new vast one takes about 0.1 s,
+and the slowest that was found, vast-254790, takes 0.6 s. With the processor slowed to a quarter, a
+rare vast one takes over a second.
 
 ## The code
 
