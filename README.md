@@ -71,49 +71,57 @@ sum. Where SPEC.md is silent, the page decides this:
 
 ## What's proved
 
-These are claims in site/src/rules. They hold for calls that return, and don't rule out a panic.
+These are claims about the rules in site/src/rules. They don't rule out a panic, or a call that never
+ends. The rest of the page is only tested: that a drag, tap or key makes the move that was
+meant, that the screen shows what the rules work out, and that each move is saved under its field.
 
-- **The rules.** A strip is one whole edge of what stands (`plot.takes_a_whole_edge`). Any answer
-  that's accepted keeps the three rules above, and any that keeps them, with the printed yields and
-  one strip for each ticket, is accepted (`clues.keeps_the_rules`, `clues.asks_nothing_more`).
-- **One answer.** Every puzzle has exactly one, in both its strips and its yields (`Puzzle`). That's
-  checked at run time for each draft of the setter's, and the check is proved to let no other kind by.
-- **The storm is needed.** Without it, a second order of strips would fit the field that's chosen
-  for any day, or for any size and random draw (`Field.of_the_day`, `Field.drawn`). The setter checks
-  that for each draft, and the check is proved to be right both when it says yes and when it says no
-  (`Puzzle.needs_storm`). A day's field follows from its date alone, and is its plain one if that
-  needs the storm. That the buttons open these fields, by the player's own date, is only tested.
+- **The rules.** A strip is one whole edge of what stands (`plot.takes_a_whole_edge`). In an accepted
+  answer, every cell is harvested once, before the storm reaches it, and each load equals its strip's
+  sum (`clues.keeps_the_rules`). Any such harvest is accepted, if it keeps the printed yields and has
+  one strip for each ticket (`clues.asks_nothing_more`).
+- **One answer.** Every puzzle has exactly one, in both its strips and its yields (`Puzzle`). The
+  setter checks each draft as it runs, and that check is proved to pass no other kind.
+- **The storm is needed.** Without it, a second order of strips would fit every field that's chosen
+  further afield (`Field.of_the_day`, `Field.drawn`). The setter checks each draft as it runs, and
+  that check is proved right whether it says yes or no (`Puzzle.needs_storm`). A day's field follows
+  from its date alone, and is the one at its plain address if that needs the storm. That the buttons
+  open these fields, by the player's own date, is only tested.
 - **Moves.** None cuts a cell twice, leaves standing crop in the rain, or changes a printed yield
-  (`Board`). The right strip is never refused, and a digit goes on just the smudge that it's given
-  for (`Game.cut`, `Game.pencil`). Taking strips back rubs out their digits, and no others
-  (`Game.rewind`).
-- **Dead ends.** A patch is one just when a hint ruled it out, or it was reached and each edge is
-  refused or leaves another (`Trails.dead_ends`). In play, only cutting down to a patch reaches it,
-  only a hint's first wrong turn is ruled out, and only Play again forgets either (`Game`). A strip
-  that the clues allow is crossed and refused just when it leaves one (`Game.cut`). Whatever was
-  pressed or saved, no strip of the answer is crossed or marked in its turn
-  (`game.never_rules_out_the_answer`). The strips from the fork on are just the marked ones
-  (`game.forks_before_the_marks`). The ticket that a patch fails by is the latest that any trail from
-  it gets to (`trails.fails_by`). That the page shows the crosses and marks, names the right patch's
-  ticket, and goes back to that fork, is only tested.
+  (`Board`). The right strip is never refused (`Game.cut`). That a wrong one is refused only for the
+  reasons given above is only tested. A digit goes on its own smudge and no other (`Game.pencil`).
+  Taking strips back rubs out their digits, and no others (`Game.rewind`).
+- **Dead ends.**
+  - Whatever was pressed or saved, no strip of the answer is crossed out or marked in its turn
+    (`game.never_rules_out_the_answer`).
+  - A patch is a dead end in just two cases: a hint ruled it out, or it was reached and each of its
+    edges is refused or leaves a dead end (`Trails.dead_ends`).
+  - In play, a patch is reached only by cutting down to it, and a hint rules out only the one that
+    the first wrong turn left. Only Play again forgets them (`Game`).
+  - An edge that the clues allow is crossed out and refused if it leaves a dead end, and otherwise
+    it's cut (`Game.cut`).
+  - The strips after the fork are exactly the marked ones (`game.forks_before_the_marks`).
+  - "Fails by ticket 4" means that some trail from the patch gets to ticket 4, and none gets further
+    (`trails.fails_by`). That the message is about the right patch is only tested.
 - **Winning.** The right strips and digits are a win, and nothing else is
-  (`game.is_won_by_the_answer`). That's also just when the field is cleared and every ticket agrees
+  (`game.is_won_by_the_answer`). That's the same as clearing the field with every ticket agreeing
   with its strip (`board.wins_when_tickets_agree`). Only Play again changes a field that's won.
 - **Hints.** There's one whenever the field isn't won. It gives only a strip or a digit of the
   answer, and takes back no strip from before the first wrong turn. It changes no other digit, except
   to rub out those in the strips that it takes back. Hints alone finish any puzzle from any position,
   with at most one for each ticket and smudge, and one more (`Game.take_hint`).
 - **Ribbons.** Taking a strip back turns gold to silver, a hint turns either to bronze, and cutting
-  and penciling cost nothing. Only playing a won field again brings gold back (`Game`). Recording a
-  try keeps the field's best ribbon, and leaves other fields alone (`Progress.record`). That the page
-  records each move, under the right field and as won only if it is, is only tested.
-- **Saving.** The record that's saved for a game gives back the same strips, digits, ribbon and dead
-  ends (`game.outlasts_a_reload`). Recording a try never replaces one that the tab hasn't seen
-  (`Progress.record`). The trip through JSON and the browser's storage, and keeping track of what a
-  tab has seen, are only tested.
-- **The rain.** On the animation's timeline, its line never passes a strip that isn't finished, and
-  between passes it's where the storm's pace puts it (`timeline`). Keeping the playhead on that
-  timeline, and painting the rain there, are only tested.
+  and penciling cost nothing. In play, only Play again on a won field brings gold back (`Game`). A
+  field keeps the best ribbon that it has won (`Progress.record`). That the page counts a try as won
+  only if it is, is only tested.
+- **Saving.** The record of a try gives back the same strips, digits, ribbon and dead ends
+  (`game.outlasts_a_reload`). Recording a try leaves other fields alone, and never replaces a try
+  that the tab hasn't seen (`Progress.record`). Knowing what a tab has seen, and the trip through
+  JSON and the browser's storage, are only tested, and work and ribbons can be lost there. A save
+  that can't be read counts as empty, for every field. If two tabs save in the same instant, one
+  move may be lost.
+- **The rain.** In the animation's timing, the rain never reaches a strip that isn't finished, and
+  between passes it's where the storm's pace puts it (`timeline`). That the picture keeps to that
+  timing is only tested.
 
 ## What's only tested
 
