@@ -61,3 +61,63 @@ These are gaps that README.md names. Each was tried, and could hurt a player.
 - Storage that's full or blocked, which the page reports, and a save of 2,000 fields, where a move
   takes 0.05 to 0.1 s.
 - The replay, large type, and windows from 320 to 1366 pixels wide, by eye.
+
+## 2027-01-09, again, at a2f3daf
+
+This one looked where the review above didn't, and found three more bugs, all in how the page is
+shown. None changes an answer or loses work. The code hasn't changed, so the two above are still open.
+Everything was seen in the built page, in Chromium 156. Touch and high contrast were emulated, the
+latter by `Emulation.setEmulatedMedia` with `forced-colors: active`. Each case has nothing saved.
+
+### Bugs, worst first
+
+**1. With a high-contrast theme, tickets' weights and crossed sums can hardly be read.**
+
+- Input: at 1280 by 800, with forced colors and `prefers-color-scheme: dark`,
+  (a) open `?field=5` and cut south; (b) open `?field=8`, and cut west and south; (c) open
+  `?field=5`, cut south and north, and press Z.
+- Right answer: each can be read. The weights are the puzzle's clues, and E4 can't be restored in (a)
+  without ticket 1's. The ticket "Remember my dead ends" (94cd77d) asks that a crossed edge's sum is
+  "still readable".
+- What it did: (a) ticket 1's weight, 32, was dark brown on black, and all but invisible until a
+  reload. (b) The current ticket's 18 was bright green on yellow. (c) The crossed north button's word
+  was a solid blot, and its 32 nearly so. That one happens with a light theme too.
+
+**2. On a touch screen of 390 by 800, the rules don't fit.**
+
+- Input: at that size, with touch, open `?field=1` and press Rules.
+- Right answer: it all shows. README.md says that "the rules fit 390 by 800 without scrolling".
+- What it did: the dialog held 965 pixels in 760. It ended partway through "Cut the south edge", and
+  its only button, To the field, was 117 pixels below the window. It does scroll. With a mouse, at
+  the same size, it fits.
+
+**3. On a narrow phone, Fields cuts off two of the buttons under Further afield.**
+
+- Input: on a touch screen of 320 by 568, press Fields, and scroll to the end.
+- Right answer: all four buttons are whole. "Remember my dead ends" says that "from 320 to 1440
+  pixels wide, nothing may be cut off or covered".
+- What it did: two ran past the dialog's side, and read "New small fie" and "New vast fiel". The
+  dialog scrolled sideways by 24 pixels, or by 16 with a mouse. What shows of a button can still be
+  pressed. They overhang a little at 340 wide, and fit from 360.
+
+### For the owner to decide
+
+- **The letter and digit keys go by what the keyboard types.** With a Russian layout, the Z key takes
+  nothing back. Persian, Arabic, Devanagari and full-width digits aren't penciled. Neither gets a
+  message, and the buttons still work.
+- **A drag can outlast its field.** Go from field 1 to field 2, drag along the top row, go Back in
+  the browser with the mouse still down, and let go. That cuts A1–D1 of field 1. It takes some doing.
+
+### What else was tried, and held
+
+- A double press on Next field when the next field has saved strips, so that Start over comes up under
+  the pointer. Taps on a dialog's backdrop over Hint, and finger-wide taps on an uncut ticket that's
+  beside a drawn one.
+- Held arrows and Enter, Caps Lock, shifted digits, and the shortcuts with Ctrl, Alt or Meta down.
+  Drags with a pen, and with the right and middle buttons.
+- Field of the day after the date or the time zone changed under an open page.
+- Quitting and reopening the browser in mid-field, a slow network, Play again during a replay, and
+  two idle minutes, over which memory leveled off.
+- With touch, the edges' buttons, the keypad and the tools stayed whole on five fields at 19 sizes
+  from 320 to 1366 wide. The season and a field of 13 tickets fit 390 by 800.
+- Printing, and windows from 1 by 1 to 5000 by 3000, brought no panic.
