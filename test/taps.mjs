@@ -1,12 +1,36 @@
 #!/usr/bin/env node
 // A browser moves a wide finger's tap to a button that's near it, which mustn't cut a strip.
-import { deepEqual } from "node:assert/strict"
+import { deepEqual, doesNotMatch, match } from "node:assert/strict"
 import { run } from "./support/chromium.mjs"
 
 const chosen = tab => tab.texts(".smudge[aria-pressed=true]")
 
 // A point of the field, in cells from its north-west corner.
 const at = (field, x, y) => ({ x: field.left + x * field.cell, y: field.top + y * field.cell })
+
+// What the tickets and the message say once an edge has been pressed, whether it's cut or refused.
+const pressed = /[A-G]\d–|(north|east|south|west) edge/
+const news = async tab => (await tab.texts(".ticket .strip, [role=status]")).join(" ")
+
+// Calls `test` on fields of three shapes, on phones that are held both ways and on a tablet.
+async function on_each_screen(tab, test) {
+  for (const [key, columns, rows, width, height] of [
+    ["vast-200012", 7, 7, 320, 568],
+    ["12", 7, 7, 390, 800],
+    ["7", 7, 4, 667, 375],
+    ["4", 4, 4, 768, 1024],
+  ]) {
+    await tab.resize(width, height, { touch: true })
+    const open = async () => {
+      await tab.open(key)
+      await tab.ask(() => document.querySelector(".stage").scrollIntoView({ block: "center" }))
+      await tab.settle()
+    }
+
+    await open()
+    await test({ open, columns, rows, screen: `field ${key} at ${width} by ${height}` })
+  }
+}
 
 await run({
   async "a tap on a smudge beside the east button chooses it, and a tap on the button cuts"(tab) {
@@ -29,5 +53,43 @@ await run({
     const field = await tab.field(7)
     await tab.touch({ ...at(field, 7, 2.8), x: field.right - 3 })
     deepEqual([await chosen(tab), await tab.strips()], [["G3: ?"], []])
+  },
+
+  async "no tap inside the field presses an edge, and each on a smudge chooses it"(tab) {
+    await on_each_screen(tab, async ({ columns, rows, screen }) => {
+      const field = await tab.field(columns)
+      const smudges = await tab.texts(".smudge")
+      for (let index = 0; index < rows * columns; index++) {
+        const [row, column] = [Math.floor(index / columns), index % columns]
+        const label = `${"ABCDEFG"[column]}${row + 1}: ?`
+        const is_outer = row % (rows - 1) === 0 || column % (columns - 1) === 0
+        if (!is_outer && !smudges.includes(label)) continue
+
+        // Each is tapped in its outermost corner. A browser lets a tap slip by up to 15 pixels.
+        const [east, south] = [column >= columns / 2 ? 1 : -1, row >= rows / 2 ? 1 : -1]
+        const middle = at(field, column + 0.5, row + 0.5), reach = field.cell / 2 - 1
+        const { x, y } = { x: middle.x + east * reach, y: middle.y + south * reach }
+        for (const slip of [[{ x: x + east * 14, y }], [{ x, y: y - south * 14 }], []]) {
+          const before = await chosen(tab)
+          const which = `${label} of ${screen}, slipping to ${JSON.stringify(slip)}`
+          await tab.touch({ x, y }, ...slip)
+          doesNotMatch(await news(tab), pressed, which)
+          deepEqual(await chosen(tab), smudges.includes(label) ? [label] : before, which)
+        }
+      }
+    })
+  },
+
+  async "a tap on any side of an edge's button presses it"(tab) {
+    await on_each_screen(tab, async ({ open, screen }) => {
+      for (const edge of [".north", ".east", ".south", ".west"]) {
+        for (const [across, down] of [[0.05, 0.5], [0.95, 0.5], [0.5, 0.05], [0.5, 0.95]]) {
+          const { x, y, width, height } = await tab.box(edge)
+          await tab.touch({ x: x + width * across, y: y + height * down })
+          match(await news(tab), pressed, `${edge} of ${screen}, at ${across} and ${down}`)
+          await open()
+        }
+      }
+    })
   },
 })
