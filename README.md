@@ -19,6 +19,7 @@ It's written in Stet, whose pages are experimental. It has only been tried in Ch
     stet run --watch    # serves the page
     stet prove          # proves the claims
     stet test           # runs the tests, which need Chromium and the font Liberation Sans
+    stet test --scripts # also runs those in test/, which drive Chromium from node
 
 ## The rules
 
@@ -39,6 +40,11 @@ sum. Where SPEC.md is silent, the page decides this:
 - Two tabs on one field follow each other. If one has missed a move, its next is dropped, with a
   message, and it catches up.
 - No font is shipped with the page.
+
+### Touch
+
+- A tap whose center is inside the field never cuts, however wide the finger, and on a smudge it
+  chooses that smudge. A finger that moves by less than 16 pixels has tapped where it came down.
 
 ### Further afield
 

@@ -1,36 +1,13 @@
 #!/usr/bin/env node
 // A browser moves a wide finger's tap to a button that's near it, which mustn't cut a strip.
-import { deepEqual, doesNotMatch, match } from "node:assert/strict"
+import { deepEqual, doesNotMatch } from "node:assert/strict"
 import { run } from "./support/chromium.mjs"
+import { news, on_each_screen, pressed } from "./support/screens.mjs"
 
 const chosen = tab => tab.texts(".smudge[aria-pressed=true]")
 
 // A point of the field, in cells from its north-west corner.
 const at = (field, x, y) => ({ x: field.left + x * field.cell, y: field.top + y * field.cell })
-
-// What the tickets and the message say once an edge has been pressed, whether it's cut or refused.
-const pressed = /[A-G]\d–|(north|east|south|west) edge/
-const news = async tab => (await tab.texts(".ticket .strip, [role=status]")).join(" ")
-
-// Calls `test` on fields of three shapes, on phones that are held both ways and on a tablet.
-async function on_each_screen(tab, test) {
-  for (const [key, columns, rows, width, height] of [
-    ["vast-200012", 7, 7, 320, 568],
-    ["12", 7, 7, 390, 800],
-    ["7", 7, 4, 667, 375],
-    ["4", 4, 4, 768, 1024],
-  ]) {
-    await tab.resize(width, height, { touch: true })
-    const open = async () => {
-      await tab.open(key)
-      await tab.ask(() => document.querySelector(".stage").scrollIntoView({ block: "center" }))
-      await tab.settle()
-    }
-
-    await open()
-    await test({ open, columns, rows, screen: `field ${key} at ${width} by ${height}` })
-  }
-}
 
 await run({
   async "a tap on a smudge beside the east button chooses it, and a tap on the button cuts"(tab) {
@@ -75,19 +52,6 @@ await run({
           await tab.touch({ x, y }, ...slip)
           doesNotMatch(await news(tab), pressed, which)
           deepEqual(await chosen(tab), smudges.includes(label) ? [label] : before, which)
-        }
-      }
-    })
-  },
-
-  async "a tap on any side of an edge's button presses it"(tab) {
-    await on_each_screen(tab, async ({ open, screen }) => {
-      for (const edge of [".north", ".east", ".south", ".west"]) {
-        for (const [across, down] of [[0.05, 0.5], [0.95, 0.5], [0.5, 0.05], [0.5, 0.95]]) {
-          const { x, y, width, height } = await tab.box(edge)
-          await tab.touch({ x: x + width * across, y: y + height * down })
-          match(await news(tab), pressed, `${edge} of ${screen}, at ${across} and ${down}`)
-          await open()
         }
       }
     })

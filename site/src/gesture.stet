@@ -25,9 +25,9 @@ pub live aim: Edge? = if @line is some(drawn) {
 pub fn hover(edge: Edge?) { @hovered = edge }
 
 // A second finger cancels the line, since it's the start of a pinch or a slip of the hand.
-pub fn press(pointer: Int, at: Point) {
+pub fn press(pointer: Int, at: Point, slip: F64) {
   if @drag is some(held) and held.pointer != pointer { return cancel() }
-  @drag = Drag { pointer, line: Stroke { from: at, to: at }, crop: play.board.standing() }
+  @drag = Drag { pointer, line: Stroke { from: at, to: at, slip }, crop: play.board.standing() }
 }
 
 pub fn move(pointer: Int, to: Point) {

@@ -14,6 +14,9 @@ const greatest_pixel_ratio = 2.0
 // A hidden tab gets no frames, and shouldn't skip ahead when it's shown again.
 const longest_frame_ms = 250.0
 
+// A browser still calls it a tap if a finger has moved by less than this.
+const finger_slip_pixels = 16.0
+
 var size = (800.0, 600.0)
 live fit = Layout(play.board.clues.field, @size.0, @size.1)
 
@@ -54,15 +57,26 @@ fn match_screen(canvas: HTMLCanvasElement) -> F64 {
   ratio
 }
 
+fn take_touches(canvas: HTMLCanvasElement) {
+  // A browser gives a wide finger's tap to a button nearby, unless what's under it takes clicks.
+  canvas.on_click(_ => {})
+}
+
+fn press(event: PointerEvent) {
+  slip = if event.touch { finger_slip_pixels / @fit.scale } else { 0.0 }
+  gesture.press(event.id, @fit.to_scene(event.x, event.y), slip)
+}
+
 pub view Stage() {
   <div class="stage">
     <canvas
       role="img"
       aria-label={words.standing_crop(play.board)}
-      on.mount={await animate(element)}
-      on.pointerdown={
-        if event.button == 0 { gesture.press(event.id, @fit.to_scene(event.x, event.y)) }
+      on.mount={
+        take_touches(element)
+        await animate(element)
       }
+      on.pointerdown={if event.button == 0 { press(event) }}
       on.pointermove={gesture.move(event.id, @fit.to_scene(event.x, event.y))}
       on.pointerup={gesture.release()}
       on.pointercancel={gesture.cancel()}

@@ -5,7 +5,8 @@ import ./layout { Area, Point, tile }
 // Anything shorter is a tap.
 const shortest_drag = 0.4 * tile
 
-pub data Stroke { from: Point, to: Point }
+// `slip` is how far a tap may wander, which on small cells can be more than the shortest drag.
+pub data Stroke { from: Point, to: Point, slip: F64 = 0.0 }
 
 fn Stroke.span(self) -> Area {
   Area {
@@ -16,12 +17,14 @@ fn Stroke.span(self) -> Area {
   }
 }
 
-pub fn Stroke.is_tap(self) -> Bool { max(@span().width(), @span().height()) < shortest_drag }
+pub fn Stroke.is_tap(self) -> Bool {
+  max(@span().width(), @span().height()) < max(shortest_drag, @slip)
+}
 
-// The cell under the middle of the line.
+// The cell where a tap came down, or the one under the middle of a longer line.
 pub fn Stroke.cell(self) -> Cell {
-  middle = @span().middle()
-  Cell { row: line_at(middle.y), column: line_at(middle.x) }
+  point = if @is_tap() { @from } else { @span().middle() }
+  Cell { row: line_at(point.y), column: line_at(point.x) }
 }
 
 fn line_at(position: F64) -> Int { (position / tile).floor().to_int_clamped(-1, 1000) }

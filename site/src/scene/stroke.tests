@@ -21,3 +21,9 @@ test "a line through the middle or over stubble, or a tap, names no edge" {
 test "a line across the end of a last row takes just that cell" {
   expect line(450.0, 110.0, 450.0, 190.0).edge(Plot { ..crop, bottom: 2 }) == :east
 }
+
+test "a line that's no longer than a finger may slip is a tap on the cell where it began" {
+  slipped = Stroke { ..line(195.0, 150.0, 250.0, 150.0), slip: 60.0 }
+  expect slipped.edge(crop) is none and slipped.cell() == Cell { row: 1, column: 1 }
+  expect Stroke { ..slipped, slip: 50.0 }.edge(crop) == :north
+}
