@@ -1,6 +1,7 @@
 // These tests swipe in windows that are shorter than the page.
-import test_tabs { BrowserTab, css, open_blank_tab, wait }
-import ./helpers { cut, pixel_at, strips }
+import random
+import test_tabs { BoundingBox, BrowserTab, css, open_blank_tab, wait }
+import ./helpers { cut, message, pixel_at, puzzle_of, strips }
 import ./scene/layout { Point }
 
 with test_tabs
@@ -20,7 +21,7 @@ fn top_of(tab: BrowserTab) -> F64 { tab.bounding_box(css("canvas")).y }
 
 fn center_the_picture(tab: BrowserTab, height: Int) {
   canvas = tab.bounding_box(css("canvas"))
-  tab.scroll_by(css("header"), 0.0, canvas.y + (canvas.height - F64(height)) / 2.0)
+  tab.scroll_by(css("canvas"), 0.0, canvas.y + (canvas.height - F64(height)) / 2.0)
   wait(500ms)
 }
 
@@ -57,4 +58,65 @@ test "on a phone that's held sideways, swipes from the scenery reach the tickets
   expect is_in_view(tab, ".keypad", height)
   tab.tap(css(".digit", text: "9"))
   expect tab.texts(css(".award")) == ["Gold, for never a wrong turn"]
+}
+
+// How many cells this place is from the field, where both are measured from the field's corner.
+fn cells_away(x: F64, y: F64, columns: F64, rows: F64) -> F64 {
+  (across, down) = (x - x.clamp(0.0, columns), y - y.clamp(0.0, rows))
+  (across * across + down * down).sqrt()
+}
+
+test "any swipe up or down from the far scenery scrolls and cuts nothing, and no other scrolls" {
+  set_time_limit(2m)
+  (key, width, height) = each(("4", 667, 331), ("7", 320, 400), ("12", 844, 390))
+  tab = open_on_phone(key, width, height)
+  (field, prompt) = (puzzle_of(tab).clues.field, message(tab))
+  (columns, rows) = (F64(field.width()), F64(field.height()))
+  var rng = random.new(1), far_swipes = 0, near_swipes = 0
+  while far_swipes < 10 or near_swipes < 5 {
+    (x, y) = (rng.float() * (columns + 6.0) - 3.0, rng.float() * (rows + 6.0) - 3.0)
+    (from, canvas) = (pixel_at(tab, x, y), tab.bounding_box(css("canvas")))
+    finger = BoundingBox { x: canvas.x + from.x, y: canvas.y + from.y, width: 1.0, height: 1.0 }
+    is_far = cells_away(x, y, columns, rows) > 1.0
+    if not (8.0 < from.x < canvas.width - 8.0 and 8.0 < from.y < canvas.height - 8.0) { continue }
+    if tab.bounding_boxes(css(".edge")).any(box => box.overlaps(finger)) { continue }
+    if (if is_far { far_swipes == 10 } else { near_swipes == 5 }) { continue }
+
+    center_the_picture(tab, height)
+    before = top_of(tab)
+    if not 0.0 < before + from.y < F64(height) { continue }
+    down = (30.0 + rng.float() * 170.0) * if y < rows / 2.0 { 1.0 } else { -1.0 }
+    swipe(tab, from, Point { x: from.x + down * (rng.float() - 0.5), y: from.y + down })
+    if is_far {
+      far_swipes += 1
+      expect (top_of(tab) - before) * down > 0.0
+      expect strips(tab).is_empty() and message(tab) == prompt
+    } else {
+      near_swipes += 1
+      expect top_of(tab) == before
+      tab.store(:local, "progress", none)
+      tab.reload()
+      wait(500ms)
+    }
+  }
+}
+
+test "a finger's drag along each edge cuts it and doesn't scroll, even if it begins off the wheat" {
+  tab = open_on_phone("7", 667, 331)
+  center_the_picture(tab, 331)
+  centered = top_of(tab)
+  swipe(tab, pixel_at(tab, -1.9, 0.5), pixel_at(tab, 6.5, 0.7))
+  swipe(tab, pixel_at(tab, 0.5, -0.9), pixel_at(tab, 0.5, 3.5))
+  swipe(tab, pixel_at(tab, 1.5, 3.5), pixel_at(tab, 1.5, 1.5))
+  swipe(tab, pixel_at(tab, 6.5, 4.8), pixel_at(tab, 6.5, 1.5))
+  swipe(tab, pixel_at(tab, 5.5, 3.5), pixel_at(tab, 2.5, 3.5))
+  expect strips(tab) == ["A1–G1", "A2–A4", "B2–B4", "G2–G4", "C4–F4"] and top_of(tab) == centered
+}
+
+test "a line down a column from the far scenery cuts it only if the page has nowhere to scroll" {
+  (height, expected) = each((800, 1), (400, 0))
+  tab = open_on_phone("7", 390, height)
+  swipe(tab, pixel_at(tab, -0.5, 0.5), pixel_at(tab, 6.5, 0.5))
+  swipe(tab, pixel_at(tab, 0.5, -1.5), pixel_at(tab, 0.5, 3.5))
+  expect strips(tab).size == 1 + expected
 }
