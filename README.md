@@ -45,6 +45,9 @@ sum. Where SPEC.md is silent, the page decides this:
 
 - A tap whose center is inside the field never cuts, however wide the finger, and on a smudge it
   chooses that smudge. A finger that moves by less than 16 pixels has tapped where it came down.
+- While the page is taller than the window, a swipe up or down that begins more than a cell's width
+  from the field scrolls it. Any other drag on the picture draws a line, and holds the page still.
+- A touch that scrolls or zooms cuts nothing. That includes one that catches the page as it glides.
 
 ### Further afield
 

@@ -25,10 +25,14 @@ fn center_the_picture(tab: BrowserTab, height: Int) {
   wait(500ms)
 }
 
-// Slides a finger between two of the canvas's pixels.
-fn swipe(tab: BrowserTab, from: Point, to: Point) {
-  tab.finger_down(css("canvas"), from.x, from.y)
-  tab.finger_move(css("canvas"), to.x, to.y)
+// Slides a finger between two of the canvas's pixels. A step first scrolls its target into view,
+// so where that would move the page, name something `within` that fills the window.
+fn swipe(tab: BrowserTab, from: Point, to: Point, within: Str = "canvas") {
+  (canvas, target) = (tab.bounding_box(css("canvas")), tab.bounding_box(css(within)))
+  (left, top) = (canvas.x - target.x, canvas.y - target.y)
+  tab.finger_down(css(within), left + from.x, top + from.y)
+  expect top_of(tab) == canvas.y
+  tab.finger_move(css(within), left + to.x, top + to.y)
   tab.finger_up()
   wait(500ms)
 }
@@ -49,10 +53,12 @@ test "on a phone that's held sideways, swipes from the scenery reach the tickets
   expect strips(tab) == ["A1–D1", "D2–D4"] and top_of(tab) == centered
   cut(tab, [:west, :south, :west, :west])
 
+  center_the_picture(tab, height)
   swipe(tab, pixel_at(tab, -2.5, 0.0), pixel_at(tab, -2.5, 4.0))
   expect is_in_view(tab, ".tickets ol", height) and not is_in_view(tab, ".keypad", height)
   for _ in 0..2 {
-    swipe(tab, pixel_at(tab, 6.5, 1.0), pixel_at(tab, 6.5, -3.0))
+    from = Point { ..pixel_at(tab, 6.5, 0.0), y: 240.0 - top_of(tab) }
+    swipe(tab, from, Point { ..from, y: from.y - 230.0 }, within: "main")
   }
 
   expect is_in_view(tab, ".keypad", height)
@@ -84,9 +90,13 @@ test "any swipe up or down from the far scenery scrolls and cuts nothing, and no
 
     center_the_picture(tab, height)
     before = top_of(tab)
-    if not 0.0 < before + from.y < F64(height) { continue }
     down = (30.0 + rng.float() * 170.0) * if y < rows / 2.0 { 1.0 } else { -1.0 }
-    swipe(tab, from, Point { x: from.x + down * (rng.float() - 0.5), y: from.y + down })
+    to = Point { x: from.x + down * (rng.float() - 0.5), y: from.y + down }
+    is_on_screen =
+      [from, to].all(at => 0.0 < at.x < canvas.width and 1.0 < before + at.y < F64(height - 1))
+
+    if not is_on_screen { continue }
+    swipe(tab, from, to)
     if is_far {
       far_swipes += 1
       expect (top_of(tab) - before) * down > 0.0
@@ -116,6 +126,7 @@ test "a finger's drag along each edge cuts it and doesn't scroll, even if it beg
 test "a line down a column from the far scenery cuts it only if the page has nowhere to scroll" {
   (height, expected) = each((800, 1), (400, 0))
   tab = open_on_phone("7", 390, height)
+  center_the_picture(tab, height)
   swipe(tab, pixel_at(tab, -0.5, 0.5), pixel_at(tab, 6.5, 0.5))
   swipe(tab, pixel_at(tab, 0.5, -1.5), pixel_at(tab, 0.5, 3.5))
   expect strips(tab).size == 1 + expected

@@ -14,5 +14,5 @@ canvas {
   width: 100%;
   height: 100%;
   cursor: crosshair;
-  touch-action: pinch-zoom;
+  touch-action: manipulation;
 }

@@ -60,6 +60,21 @@ fn match_screen(canvas: HTMLCanvasElement) -> F64 {
 fn take_touches(canvas: HTMLCanvasElement) {
   // A browser gives a wide finger's tap to a button nearby, unless what's under it takes clicks.
   canvas.on_click(_ => {})
+  canvas.on_touchmove(event => draw_or_scroll(event))
+}
+
+// A finger either draws a line and holds the page still, or loses its line and moves the page.
+fn draw_or_scroll(event: TouchEvent) {
+  line = gesture.line else return
+  is_page_tall = document.document_element.scroll_height > document.document_element.client_height
+  is_scrolling = is_page_tall and line.is_swipe(play.board.clues.field)
+
+  // The browser doesn't let a finger hold a page that's still gliding from the last swipe.
+  if is_scrolling or event.touches.size > 1 or not event.cancelable {
+    gesture.cancel()
+  } else {
+    event.prevent_default()
+  }
 }
 
 fn press(event: PointerEvent) {

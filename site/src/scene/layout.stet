@@ -32,6 +32,12 @@ pub fn Area.has(self, point: Point) -> Bool {
   @left <= point.x < @right and @top <= point.y < @bottom
 }
 
+pub fn Area.distance_to(self, point: Point) -> F64 {
+  across = max(max(@left - point.x, point.x - @right), 0.0)
+  down = max(max(@top - point.y, point.y - @bottom), 0.0)
+  (across * across + down * down).sqrt()
+}
+
 pub fn Area.grown(self, by: F64) -> Area {
   Area { left: @left - by, top: @top - by, right: @right + by, bottom: @bottom + by }
 }

@@ -21,6 +21,11 @@ pub fn Stroke.is_tap(self) -> Bool {
   max(@span().width(), @span().height()) < max(shortest_drag, @slip)
 }
 
+// Whether the line runs up or down from more than a cell beyond the field, as one does to scroll.
+pub fn Stroke.is_swipe(self, field: Plot) -> Bool {
+  Area.of(field).distance_to(@from) > tile and @span().height() >= @span().width()
+}
+
 // The cell where a tap came down, or the one under the middle of a longer line.
 pub fn Stroke.cell(self) -> Cell {
   point = if @is_tap() { @from } else { @span().middle() }

@@ -27,3 +27,12 @@ test "a line that's no longer than a finger may slip is a tap on the cell where 
   expect slipped.edge(crop) is none and slipped.cell() == Cell { row: 1, column: 1 }
   expect Stroke { ..slipped, slip: 50.0 }.edge(crop) == :north
 }
+
+test "a swipe runs up or down, from more than a cell beyond a side or a corner" {
+  expect line(150.0, -1.0, 160.0, 300.0).is_swipe(crop)
+  expect line(601.0, 300.0, 590.0, 280.0).is_swipe(crop)
+  expect line(20.0, 480.0, 20.0, 100.0).is_swipe(crop)
+  expect not line(150.0, 0.0, 160.0, 300.0).is_swipe(crop)
+  expect not line(30.0, 470.0, 30.0, 100.0).is_swipe(crop)
+  expect not line(-50.0, 150.0, 400.0, 160.0).is_swipe(crop)
+}
