@@ -1,5 +1,5 @@
 // Drives the built page in Chromium, for what Stet's page tests can't give it, such as a finger's
-// width. It needs nothing but node.
+// width or forced colors. It needs nothing but node.
 import { spawn } from "node:child_process"
 import { once } from "node:events"
 import { mkdtemp, readFile, rm } from "node:fs/promises"
@@ -86,8 +86,8 @@ class Tab {
     return this.ask(() => new Promise(done => requestAnimationFrame(() => requestAnimationFrame(done))))
   }
 
-  async resize(width, height, { touch }) {
-    await this.send("Emulation.setDeviceMetricsOverride", { width, height, deviceScaleFactor: 1, mobile: touch })
+  async resize(width, height, { touch, scale = 1 }) {
+    await this.send("Emulation.setDeviceMetricsOverride", { width, height, deviceScaleFactor: scale, mobile: touch })
     await this.send("Emulation.setTouchEmulationEnabled", { enabled: touch })
     await this.settle()
   }
@@ -135,6 +135,17 @@ class Tab {
     }
 
     await this.send("Input.dispatchTouchEvent", { type: "touchEnd", touchPoints: [] })
+    await this.settle()
+  }
+
+  // Clicks the middle of an element, and leaves the mouse there.
+  async click(selector) {
+    const { x, y, width, height } = await this.box(selector)
+    const click = { x: x + width / 2, y: y + height / 2, button: "left", clickCount: 1 }
+    for (const type of ["mousePressed", "mouseReleased"]) {
+      await this.send("Input.dispatchMouseEvent", { type, ...click })
+    }
+
     await this.settle()
   }
 
