@@ -39,6 +39,13 @@ export async function read_ink(tab, selector) {
 export const is_readable = ({ ink }) => 0.03 < ink && ink < 0.45
 
 export function force_colors(tab, theme) {
-  const features = [{ name: "forced-colors", value: "active" }, { name: "prefers-color-scheme", value: theme }]
+  const features = [
+    { name: "forced-colors", value: "active" },
+    { name: "prefers-color-scheme", value: theme },
+
+    // No replay then starts by itself, and moves the current ticket on while it's being read.
+    { name: "prefers-reduced-motion", value: "reduce" },
+  ]
+
   return tab.send("Emulation.setEmulatedMedia", { features })
 }
