@@ -49,6 +49,13 @@ sum. Where SPEC.md is silent, the page decides this:
   from the field scrolls it. Any other drag on the picture draws a line, and holds the page still.
 - A touch that scrolls or zooms cuts nothing. That includes one that catches the page as it glides.
 
+### High contrast
+
+- With forced colors, the tickets and the edges' buttons take the theme's colors, and their words
+  and figures have a contrast of at least 4.5 to 1.
+- The current ticket is then in reverse, and so is the number of a marked one. An uncut ticket has a
+  dashed border, and a crossed edge keeps its red cross.
+
 ### Further afield
 
 - A field needs the storm if more than one order of strips would fit with the storm removed, and

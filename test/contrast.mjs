@@ -38,4 +38,10 @@ await run({
     for (const button of [".south", ".north", take_back]) await tab.click(button)
     await expect_to_read(tab, ".crossed :is(small, b)", ["north", "32"])
   }),
+
+  "so can the open field's button in Fields": tab => in_each_theme(tab, async () => {
+    await tab.open("5")
+    await tab.click("header button")
+    await expect_to_read(tab, ".field[aria-current] :is(b, small)", ["5. Lark Rise", "5 × 4"])
+  }),
 })

@@ -51,3 +51,17 @@ b { font-size: 1.2rem; }
   .east b, .west b { font-size: 0.85rem; letter-spacing: -0.04em; }
   .east small, .west small { font-size: 0.56rem; letter-spacing: 0; }
 }
+
+/* Forced colors would paint the outline round a crossed word in the word's own color. */
+@media (forced-colors: active) {
+  .edge, .edge:hover {
+    --face: ButtonFace;
+    forced-color-adjust: none;
+    outline-color: ButtonText;
+    color: ButtonText;
+    transition: none;
+  }
+
+  .edge:not(.crossed) { border-color: ButtonText; }
+  .edge:not(.crossed):hover { border-color: Highlight; }
+}

@@ -4,3 +4,9 @@
 .field b { font-size: 0.82rem; }
 .field[aria-current] { border-color: var(--wheat); }
 .won { display: flex; align-items: center; gap: 4px; color: var(--ribbon); }
+
+/* The look exempts this from forced colors, which would leave the theme's ink on the page's slate. */
+@media (forced-colors: active) {
+  .fields .field[aria-current] { background: CanvasText; color: Canvas; }
+  [aria-current] .won { color: inherit; }
+}

@@ -93,3 +93,25 @@ li { margin: 0; }
   .load { font-size: 1.1rem; }
   .rain { flex-direction: column; gap: 0; margin: 0; }
 }
+
+/* The look exempts just the current ticket from forced colors, and Chromium doesn't repaint text
+   when that changes. So every ticket is exempt, and takes the theme's colors by name. */
+@media (forced-colors: active) {
+  .tickets .ticket {
+    --ground: Canvas;
+    --lettering: CanvasText;
+    forced-color-adjust: none;
+    border-color: CanvasText;
+    outline-color: CanvasText;
+    background: var(--ground);
+    box-shadow: none;
+    color: var(--lettering);
+    transition: none;
+  }
+
+  .tickets .ticket[aria-current] { --ground: CanvasText; --lettering: Canvas; }
+  .ticket:not(.drawn) { border-style: dashed; }
+  .turn { border-color: currentColor; }
+  .dead .turn { background: var(--lettering); color: var(--ground); }
+  .washed { background: none; color: inherit; }
+}
