@@ -1,0 +1,66 @@
+// These tests open the page on saves that have been damaged.
+import test_tabs { BrowserTab, css, open_blank_tab }
+import ./helpers { cut, message, strips }
+
+with test_tabs
+
+fn open_with(save: Str?, address: Str) -> BrowserTab {
+  tab = open_blank_tab()
+  tab.set_frame_rate(4)
+  tab.store(:local, "progress", save)
+  tab.visit(address)
+  tab
+}
+
+fn is_loss_told(tab: BrowserTab) -> Bool { message(tab).contains("saved work couldn't be read") }
+
+// What Fields shows under the first three fields, which is a ribbon or else a size.
+fn ribbons(tab: BrowserTab) -> List<Text> {
+  tab.click("Fields")
+  shown = tab.texts(css(".field:nth-child(-n+3) small"))
+  tab.click("Close")
+  shown
+}
+
+test "a try that can't be read costs only itself, and the page says so" {
+  tries = `{"1":{"edges":["north","east"]},"2":{"edges":["south"],"ribbon":"gld"}}`
+  tab = open_with(`{"attempts":` + tries + `,"ribbons":{"3":"gold"}}`, "/?field=1")
+  expect strips(tab) == ["A1–D1", "D2–D4"] and is_loss_told(tab)
+  expect ribbons(tab) == ["4 × 4", "4 × 4", "gold"]
+  cut(tab, [:west])
+  tab.reload()
+  expect strips(tab).size == 3 and ribbons(tab) == ["4 × 4", "4 × 4", "gold"]
+  expect not is_loss_told(tab)
+  tab.visit("/?field=2")
+  expect strips(tab).is_empty()
+  cut(tab, [:south, :north, :west, :south, :north])
+  expect ribbons(tab) == ["4 × 4", "gold", "gold"]
+}
+
+test "so does a ribbon, and nothing is said of the same save when it's sound" {
+  (ribbon, shown) = each(("gld", "4 × 4"), ("gold", "gold"))
+  save = `{"attempts":{"1":{"edges":["north","east"]}},"ribbons":{"2":"?","3":"gold"}}`
+  tab = open_with(save.replace("?", ribbon), "/?field=1")
+  expect strips(tab).size == 2 and is_loss_told(tab) == (ribbon == "gld")
+  expect ribbons(tab) == ["4 × 4", shown, "gold"]
+}
+
+test "a save that's cut short is started afresh, which the page says until there's a new one" {
+  tab = open_with(`{"attempts":{"1":{"edg`, "/?field=1")
+  expect strips(tab).is_empty() and is_loss_told(tab)
+  cut(tab, [:north])
+  tab.reload()
+  expect strips(tab) == ["A1–D1"] and message(tab) == "Pass 2 brought in 24. Which edge was it?"
+}
+
+test "nothing is said where there's no save, or an empty one" {
+  tab = open_with(each(none, some("\{}"), some(`{"attempts":null}`)), "/?field=1")
+  expect message(tab) == "Pass 1 brought in 18. Which edge was it?"
+}
+
+test "the loss is told at the bare address too, and beside a bad link" {
+  address = each("/", "/?field=nowhere")
+  tab = open_with(`{"ribbons":{"1":"gold","2":"gld"}}`, address)
+  expect tab.address() == "/?field=2" and is_loss_told(tab)
+  expect message(tab).contains("That link names no field") == (address != "/")
+}
