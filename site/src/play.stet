@@ -9,7 +9,7 @@ import ./rules/plot { Cell, Edge }
 import ./rules/progress { Attempt, Progress }
 import ./words
 
-live saved = storage.slot("progress", Progress {}, on.outside_change: catch_up())
+live saved = storage.slot("progress", Progress {}, from_text: Progress.read, on.outside_change: catch_up())
 pub live ribbons = @saved.value.ribbons
 
 live address_key = router.query("field") else ""

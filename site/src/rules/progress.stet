@@ -26,6 +26,8 @@ pub Attempt is Json
 pub data Progress { attempts: Map<Text, Attempt> = Map(), ribbons: Map<Text, Ribbon> = Map() }
 pub Progress is Json
 
+pub fn Progress.read(text: Str) -> Progress? { json.try_decode<Progress>(text) }
+
 pub fn Attempt.of(board: Board, ribbon: Ribbon, trails: Trails = Trails {}) -> Attempt {
   claim result.ribbon == ribbon and result.has_strips_of(board) and result.has_digits_of(board)
   claim result.trails() == trails

@@ -21,3 +21,72 @@ test "a save with strips to spare, or too few digits, gives what it has" {
   resumed = saved.resume(clues_of("1?3 ?56", [none, none, none]))
   expect Attempt.of(resumed, :gold) == Attempt { edges: ["west", "west", "west"], pencil: [7, 0] }
 }
+
+// A try as the page would save it.
+data Try { edges: List<Edge>, digits: List<Yield?>, ribbon: Ribbon, reached: List<List<Int>> }
+
+fn save_of(tries: [Try], won: [Ribbon]) -> Progress {
+  var save = Progress {}
+  for index, one in tries {
+    save.attempts["{index}"] = Attempt {
+      edges: one.edges.map(edge => "{edge.name}"),
+      pencil: one.digits.map(digit => digit else 0),
+      ribbon: one.ribbon,
+      reached: one.reached,
+    }
+  }
+
+  for index, ribbon in won { save.ribbons["{index}"] = ribbon }
+
+  save
+}
+
+test "a sound save is read as it was written" (tries: List<Try>, won: List<Ribbon>) {
+  save = save_of(tries, won)
+  expect Progress.read(json.encode(save)) == save
+}
+
+// JSON that's neither a try nor a ribbon.
+const junk: List<Text> = [
+  "null",
+  "7",
+  "1e999",
+  `"gld"`,
+  `"\ud800"`,
+  `["gold"]`,
+  "[".repeat(2000) + "]".repeat(2000),
+  `{"ribbon":"gld"}`,
+  `{"ribbon":null}`,
+  `{"ribbon":"gold","ribbon":"gold"}`,
+  `{"edges":"north"}`,
+  `{"edges":[1]}`,
+  `{"edges":["\ud800"]}`,
+  `{"pencil":[1.5]}`,
+  `{"pencil":[99999999999999999999]}`,
+  `{"reached":[0,0,4,4]}`,
+  `{"hinted":{}}`,
+]
+
+// Writes these entries as an object, with a broken one among them.
+fn with_junk<T: Json>(entries: Map<Text, T>, place: u8, value: Str) -> Text {
+  var written = entries.map((key, entry) => "{json.quote(key)}:{json.encode(entry)}")
+  written.insert(Int(place) % (written.size + 1), `"broken":` + value)
+  "\{{written.join(",")}}"
+}
+
+test "whatever is put in place of a try or a ribbon, all the others are read" (
+  tries: List<Try>,
+  won: List<Ribbon>,
+  place: u8,
+) {
+  save = save_of(tries, won)
+  (attempts, ribbons) = (json.encode(save.attempts), json.encode(save.ribbons))
+  for value in junk {
+    (bad_tries, bad_ribbons) =
+      (with_junk(save.attempts, place, value), with_junk(save.ribbons, place, value))
+    for (one, other) in [(bad_tries, ribbons), (attempts, bad_ribbons), (bad_tries, bad_ribbons)] {
+      found = Progress.read(`{"attempts":` + one + `,"ribbons":` + other + "}")
+      expect found?.attempts == save.attempts and found?.ribbons == save.ribbons
+    }
+  }
+}
