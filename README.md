@@ -56,6 +56,16 @@ sum. Where SPEC.md is silent, the page decides this:
 - The current ticket is then in reverse, and so is the number of a marked one. An uncut ticket has a
   dashed border, and a crossed edge keeps its red cross.
 
+### A damaged save
+
+- A try or a won ribbon that can't be read is dropped, and all the others stay. A try with a
+  misspelled edge keeps the strips before it, and a digit that's no yield is rubbed out.
+- A save that isn't a JSON object, as when it's cut short, can't be read at all, and is started afresh.
+- Either way, the page says so whenever it opens a field, until a move has written a sound save. The
+  old text is then kept under `progress.replaced` or `progress.unread`, but the page doesn't offer it.
+- Nothing is said of a name that the page doesn't know, which a later version may have saved, or of a
+  saved strip that the rules refuse. The try opens as far as the rules allow.
+
 ### Further afield
 
 - A field needs the storm if more than one order of strips would fit with the storm removed, and
@@ -132,9 +142,7 @@ meant, that the screen shows what the rules work out, and that each move is save
 - **Saving.** The record of a try gives back the same strips, digits, ribbon and dead ends
   (`game.outlasts_a_reload`). Recording a try leaves other fields alone, and never replaces a try
   that the tab hasn't seen (`Progress.record`). Knowing what a tab has seen, and the trip through
-  JSON and the browser's storage, are only tested, and work and ribbons can be lost there. A save
-  that can't be read counts as empty, for every field. If two tabs save in the same instant, one
-  move may be lost.
+  JSON and the browser's storage, are only tested. So is reading a damaged save.
 - **The rain.** In the animation's timing, the rain never reaches a strip that isn't finished, and
   between passes it's where the storm's pace puts it (`timeline`). That the picture keeps to that
   timing is only tested.

@@ -1,6 +1,6 @@
 // These tests open the page on saves that have been damaged.
 import test_tabs { BrowserTab, css, open_blank_tab }
-import ./helpers { cut, message, strips }
+import ./helpers { cut, message, open, strips }
 
 with test_tabs
 
@@ -63,4 +63,31 @@ test "the loss is told at the bare address too, and beside a bad link" {
   tab = open_with(`{"ribbons":{"1":"gold","2":"gld"}}`, address)
   expect tab.address() == "/?field=2" and is_loss_told(tab)
   expect message(tab).contains("That link names no field") == (address != "/")
+}
+
+test "the text that couldn't be read is kept aside when a move replaces it" {
+  (save, key) = each(
+    (`{"attempts":{"1":{"edg`, "progress.unread"),
+    (`{"ribbons":{"2":"gld"}}`, "progress.replaced"),
+  )
+
+  tab = open_with(Text(save), "/?field=1")
+  cut(tab, [:north])
+  expect tab.stored(:local, key) == save
+  tab.click("Fields")
+  tab.click(css(".field", showing: "Puddle Lane"))
+  expect not is_loss_told(tab)
+}
+
+test "damage that comes while two tabs are playing costs neither its work" {
+  (one, other) = (open("/?field=1"), open("/?field=2"))
+  cut(one, [:north])
+  cut(other, [:south])
+  sound = one.stored(:local, "progress") else panic("both have moved")
+  damaged = sound.replace(`"attempts":{`, `"attempts":{"3":{"ribbon":"gld"},`)
+  one.store(:local, "progress", damaged, is_heard: each(true, false))
+  cut(one, [:east])
+  other.reload()
+  one.reload()
+  expect strips(one) == ["A1–D1", "D2–D4"] and strips(other) == ["A4–D4"]
 }

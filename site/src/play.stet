@@ -12,6 +12,15 @@ import ./words
 live saved = storage.slot("progress", Progress {}, from_text: Progress.read, on.outside_change: catch_up())
 pub live ribbons = @saved.value.ribbons
 
+// What has to be said of the save, until a move replaces it with a sound one.
+live loss: Text? = if @saved.is_unreadable {
+  "Your saved work couldn't be read, so every field starts afresh."
+} else if @saved.value.is_damaged {
+  "Some saved work couldn't be read. The rest has been kept."
+} else {
+  none
+}
+
 live address_key = router.query("field") else ""
 
 pub var field = Field.season(:paddock)
@@ -48,7 +57,8 @@ task follow_address {
   if Field.from_key(@address_key) is some(named) {
     open(named)
     if @was_link_bad {
-      @remark = "That link names no field, so here is one from the season."
+      excuse = "That link names no field, so here is one from the season."
+      @remark = if @loss is some(loss) { "{excuse} {loss}" } else { excuse }
     }
 
     @was_link_bad = false
@@ -63,7 +73,7 @@ fn open(wanted: Field) {
   @field = wanted
   @seen = @saved.value.attempts.get(wanted.key()) else Attempt {}
   @game = Game(wanted.puzzle(), attempt: @seen)
-  @remark = none
+  @remark = @loss
   choose_unsettled()
   playback.jump_to_end(@board)
 }

@@ -60,7 +60,6 @@ const junk: List<Text> = [
   `{"ribbon":"gold","ribbon":"gold"}`,
   `{"edges":"north"}`,
   `{"edges":[1]}`,
-  `{"edges":["\ud800"]}`,
   `{"pencil":[1.5]}`,
   `{"pencil":[99999999999999999999]}`,
   `{"reached":[0,0,4,4]}`,
@@ -86,7 +85,35 @@ test "whatever is put in place of a try or a ribbon, all the others are read" (
       (with_junk(save.attempts, place, value), with_junk(save.ribbons, place, value))
     for (one, other) in [(bad_tries, ribbons), (attempts, bad_ribbons), (bad_tries, bad_ribbons)] {
       found = Progress.read(`{"attempts":` + one + `,"ribbons":` + other + "}")
-      expect found?.attempts == save.attempts and found?.ribbons == save.ribbons
+      expect found == Progress { ..save, is_damaged: true }
     }
   }
+}
+
+test "if all the tries or all the ribbons can't be read, the others are kept" {
+  value = each("7", `"gld"`, `["gold"]`, `"\ud800"`, `{"\ud800":7}`)
+  expect Progress.read(`{"attempts":` + value + `,"ribbons":{"3":"gold"}}`)
+    == Progress { ribbons: Map.of(["3"], key => (Text(key), Ribbon.gold)), is_damaged: true }
+  expect Progress.read(`{"attempts":{"1":{}},"ribbons":` + value + "}")
+    == Progress { attempts: Map.of(["1"], key => (Text(key), Attempt {})), is_damaged: true }
+}
+
+test "a field that's listed twice costs no other" {
+  found = Progress.read(`{"attempts":{"1":{},"2":{},"2":{}},"ribbons":{"3":"gold","2":7,"2":7}}`)
+  expect found?.attempts.keys() == ["1", "2"] and found?.ribbons.keys() == ["3"]
+}
+
+test "a misspelled edge or digit counts as damage, and the rest of its try is kept" {
+  (damaged, kept) = each(
+    (`{"edges":["north","est","west"]}`, Attempt { edges: ["north"] }),
+    (`{"edges":["\ud800"]}`, Attempt {}),
+    (`{"pencil":[-1,4,10]}`, Attempt { pencil: [0, 4, 0] }),
+  )
+
+  found = Progress.read(`{"attempts":{"1":` + damaged + "}}") else panic("it's an object")
+  expect found.is_damaged and found.attempts["1"] == kept
+}
+
+test "text that isn't a JSON object can't be read at all" {
+  expect Progress.read(each("", "null", "[]", "7", `{"attempts":{"1":{"edg`)) is none
 }
