@@ -1,6 +1,6 @@
 // These tests open the page on saves that have been damaged.
 import test_tabs { BrowserTab, css, open_blank_tab }
-import ./helpers { cut, message, open, strips }
+import ./helpers { crosses, cut, message, open, strips }
 
 with test_tabs
 
@@ -90,4 +90,10 @@ test "damage that comes while two tabs are playing costs neither its work" {
   other.reload()
   one.reload()
   expect strips(one) == ["A1–D1", "D2–D4"] and strips(other) == ["A4–D4"]
+}
+
+test "a save that rules out the whole field doesn't blame an earlier strip" {
+  tab = open_with(`{"attempts":{"2":{"hinted":[[0,0,4,4]]}},"ribbons":{}}`, "/?field=2")
+  expect crosses(tab).is_empty()
+  expect message(tab) == "The weight of pass 1 is washed out. Which edge lets the rest work out?"
 }
