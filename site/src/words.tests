@@ -1,4 +1,7 @@
+import ./rules/farm { Field }
+import ./rules/game { Game }
 import ./rules/grid { Yield }
+import ./rules/progress { Attempt }
 import ./rules/samples { board_of, clues_of }
 
 // What the page says when this edge is pressed, unless it's cut.
@@ -105,4 +108,16 @@ test "a dead end takes the place of the prompt and the rain warning, and of noth
     == "No edge fits pass 3, so an earlier strip is wrong. Take one back."
   board.pencil(Cell { row: 0, column: 2 }, 1)
   expect advice_in_dead_end(board) == "Strip 1 now adds up to 4, but its ticket says 9."
+}
+
+test "a save that lists every patch doesn't change the advice along the answer" {
+  puzzle = Field.season(SeasonField.all[each(0..12)]).puzzle()
+  patches = List.filled_by(4096, code => [code % 8, code / 8 % 8, code / 64 % 8, code / 512].list())
+  (reached, hinted) = each((patches, patches[..0].list()), (patches, patches))
+  var game = Game(puzzle, attempt: Attempt { reached, hinted })
+  for pass in puzzle.answer.passes {
+    said = advice(game.board, game.dead_ends())
+    expect said == advice(game.board, DeadEnds {}) and not said.contains("earlier strip is wrong")
+    expect game.cut(pass.edge) is none
+  }
 }

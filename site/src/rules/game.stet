@@ -257,6 +257,21 @@ pub proof fn never_rules_out_the_answer(game: Game, turn: Int, edge: Edge) {
   trails.spares_an_answer(game.trails, board.clues, game.puzzle.answer, turn)
 }
 
+// Whatever was pressed or saved, a player who has cut only the answer's strips is never stuck or
+// in a dead end, which are the two grounds for saying that an earlier strip is wrong.
+pub proof fn never_blames_the_answer(game: Game) {
+  spec (board, answer) = (game.board, game.puzzle.answer)
+
+  require board.passes.is_prefix_of(answer.passes) and not board.is_cleared()
+  claim not board.is_stuck() and not game.dead_ends().patches.has(board.standing())
+
+  solver.allows_true_pass(board.clues, answer, board.passes.size)
+  trails.spares_an_answer(game.trails, board.clues, answer, board.passes.size)
+  if board.passes.size > 0 {
+    trails.spares_an_answer(game.trails, board.clues, answer, board.passes.size - 1)
+  }
+}
+
 // A ticket is marked just when its strip left wheat with no way on, and then so is the next.
 pub proof fn marks_what_has_no_way_on(game: Game, turn: Int) {
   spec (board, known) = (game.board, game.dead_ends())
