@@ -90,7 +90,8 @@ sum. Where SPEC.md is silent, the page decides this:
   message, like the hint's, names the latest ticket at which any trail from the patch gets stuck.
 - A ticket whose strip left a dead end is marked. Back to the fork takes back just the marked
   tickets' strips, as an ordinary take-back.
-- The answer's next strip is never crossed out, marked or refused, even if the save was edited.
+- The answer's next strip is never crossed out, marked or refused, even if the save was edited. Nor
+  does the page ever say on the answer's trail that an earlier strip is wrong.
 - Reached patches and dead ends are saved with the try, so they outlast taking back, Start over and
   a reload, and tabs share them. Play again forgets them. In a try that was saved without them, the
   patches along its strips count as reached.
@@ -118,7 +119,8 @@ meant, that the screen shows what the rules work out, and that each move is save
   Taking strips back rubs out their digits, and no others (`Game.rewind`).
 - **Dead ends.**
   - Whatever was pressed or saved, no strip of the answer is crossed out or marked in its turn
-    (`game.never_rules_out_the_answer`).
+    (`game.never_rules_out_the_answer`). A player who has cut only the answer's strips is never stuck
+    or in a dead end (`game.never_blames_the_answer`). That the message follows from this is only tested.
   - A patch is a dead end in just two cases: a hint ruled it out, or it was reached and each of its
     edges is refused or leaves a dead end (`Trails.dead_ends`).
   - In play, a patch is reached only by cutting down to it, and a hint rules out only the one that

@@ -41,6 +41,7 @@ pub type Game {
   }
   // Only a hint rules out a patch unexplored, and never one of the answer or the present trail.
   claim every method except [play_again, take_hint] { @trails.hinted == old @trails.hinted }
+  claim not @trails.hinted.has(@puzzle.clues.field)
   claim every pass in @puzzle.answer.passes { not @trails.hinted.has(pass.rest()) }
   claim every pass in @board.passes { not @trails.hinted.has(pass.rest()) }
 
@@ -57,7 +58,8 @@ pub fn Game.new(take puzzle: Puzzle, attempt: Attempt = Attempt {}) -> Game {
 
   board = attempt.resume(puzzle.clues)
   var trails = attempt.trails()
-  trails.mend(board.passes.map(pass => pass.rest()), puzzle.answer.passes.map(pass => pass.rest()))
+  route = [puzzle.clues.field] + puzzle.answer.passes.map(pass => pass.rest())
+  trails.mend(board.passes.map(pass => pass.rest()), route)
 
   Game { board, ribbon: attempt.ribbon, trails, puzzle }
 }
@@ -177,6 +179,7 @@ pub fn Game.take_hint(edit self) -> Hint? {
   match hint {
     :rewind(count) => {
       proof trails.leaves_the_route(@board.clues.field, @puzzle.answer.passes, @board.passes, count)
+      proof trails.counts_passes(@board.clues.field, @board.passes, count + 1)
       @trails.hinted.push(@board.passes[count].rest())
       @board.rewind(count)
     }
@@ -263,6 +266,7 @@ pub proof fn never_blames_the_answer(game: Game) {
   spec (board, answer) = (game.board, game.puzzle.answer)
 
   require board.passes.is_prefix_of(answer.passes) and not board.is_cleared()
+
   claim not board.is_stuck() and not game.dead_ends().patches.has(board.standing())
 
   solver.allows_true_pass(board.clues, answer, board.passes.size)
