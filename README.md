@@ -16,10 +16,10 @@ just ahead of the rain.
 
 It's written in Stet, whose pages are experimental. It has only been tried in Chromium.
 
-    stet run --watch    # serves the page
-    stet prove          # proves the claims
-    stet test           # runs the tests, which need Chromium and the font Liberation Sans
-    stet test --scripts # also runs those in test/, which drive Chromium from node
+    stet run --watch       # serves the page
+    stet prove             # proves the claims
+    stet test              # runs the tests, which need Chromium and the font Liberation Sans
+    stet test --scripts    # also runs those in test/, which drive Chromium from node
 
 ## The rules
 
@@ -71,7 +71,7 @@ sum. Where SPEC.md is silent, the page decides this:
 - A field needs the storm if more than one order of strips would fit with the storm removed, and
   every other clue and rule kept. The season's fields may or may not.
 - Each of the four buttons gives a field that needs the storm, has exactly one answer with it, and
-  shows no weight that could be left out. It opens within a second.
+  shows no weight that could be left out. It opens within a second, except on a slow processor.
 - New fields are drawn at random from those numbered 200000 to 299999, as in `?field=vast-204711`.
 - Field of the day depends on nothing but the player's date. A day keeps the field at its plain
   address, as in `?field=2027-01-10`, if that needs the storm. Otherwise it gets another, as in
@@ -95,6 +95,15 @@ sum. Where SPEC.md is silent, the page decides this:
 - Reached patches and dead ends are saved with the try, so they outlast taking back, Start over and
   a reload, and tabs share them. Play again forgets them. In a try that was saved without them, the
   patches along its strips count as reached.
+
+## Limits
+
+- The rules may scroll on a touch screen.
+- Keys go by the character typed, so on a Russian layout the Z key takes nothing back.
+- A drag that's held through the browser's Back may cut the other field.
+- A day's two fields share a title.
+- Two tabs that save in the same instant may lose a move.
+- Slow processors may take over a second on a vast field.
 
 ## What's proved
 
@@ -162,12 +171,20 @@ meant, that the screen shows what the rules work out, and that each move is save
 - That a hint never panics, from generated positions and from every false trail of the season.
 - That dead ends agree with a slow model, over drawn play on the season and twelve seeded fields.
 - The page: dragging, touch, keys, addresses, and the figures in its tickets, buttons and messages.
+- That a tap on the field never cuts, with a finger of radius 16 on every outer cell and smudge of
+  four fields. That a swipe scrolls or draws, and never both, by drawn swipes in three short windows.
+- That junk in place of any try or ribbon costs no other, over drawn saves, and that the page says so.
+- That the clues can be read with forced colors, from screenshots of one field's play in a dark theme
+  and a light one, at two widths.
+- That every button in Fields is whole from 320 to 1440 pixels wide, with touch and with a mouse.
 - That tabs on one field follow each other, by drawn runs of moves in three tabs.
 - That the edges' sums, the blue tags, the keypad, the tools, a ticket's mark and the line under
   Further afield aren't cut off or covered, in windows from 320 to 1440 pixels wide, and that a field
-  of 13 tickets and the rules fit 390 by 800 without scrolling.
+  of 13 tickets and the rules fit 390 by 800 without scrolling, with a mouse.
 - The picture, which is read back from the canvas's pixels on fields of 4 by 4 and 4 by 7: the wheat,
   rain, yields, penciled digits, strip numbers, bearings, and the last digit of each blue tag.
+
+Touch and high contrast were emulated, and no real phone or theme was tried.
 
 The scenery, the combine, the words on the tags, and how a crossed sum reads have only been
 looked at. How soon a field opens was timed by hand in Chromium. A new vast one takes about 0.1 s,
@@ -178,7 +195,8 @@ rare vast one takes over a second.
 
 In site/src, rules/ has no vars or views, and every move goes through its game.stet. scene/ paints
 the canvas, and play.stet, playback.stet and gesture.stet hold the state. The other files are views
-and their words.
+and their words. The scripts in test/ cover what a page test can't set up: a finger's width, forced
+colors and a real scroll bar.
 
 The page uses Stet's look, icons, dialog and shortcuts. It leaves out extra/data_table, since the
 tickets are buttons in a fixed order with the storm's moves between them, and extra/undo, since the

@@ -1,5 +1,8 @@
 # Reviews
 
+The bugs below have since been fixed, as has the damaged save, except that the rules still scroll on
+a touch screen. README.md lists that and the other gaps as limits.
+
 ## 2027-01-09, at e9a5303
 
 Two bugs, both on phones. None was found in the puzzles or their rules. Everything here was seen in
