@@ -9,7 +9,9 @@ import ./rules/plot { Cell, Edge }
 import ./rules/progress { Attempt, Progress }
 import ./words
 
-live saved = storage.slot("progress", Progress {}, from_text: Progress.read, on.outside_change: catch_up())
+live saved =
+  storage.slot("progress", Progress {}, from_text: Progress.read, on.outside_change: catch_up())
+
 pub live ribbons = @saved.value.ribbons
 
 // What has to be said of the save, until a move replaces it with a sound one.
