@@ -58,7 +58,7 @@ fn readable_entries<T: Json + Owned>(part: json.Node) -> Map<Text, T> {
   var found = Map<Text, T>()
   entries = part.entries() catch _ { return found }
   for entry in entries {
-    found[entry.name] = entry.value.decode<T>() catch _ { continue }
+    found[entry.name] = json.try_decode<T>(entry.value.json()) else continue
   }
 
   found
