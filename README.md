@@ -33,6 +33,7 @@ sum. Where SPEC.md is silent, the page decides this:
 - A strip is refused if it can't match its ticket, leaves crop to the rain, or doesn't end the field
   and the tickets together. One that only fails later is allowed, until it's known to leave a dead end.
 - Taking a strip back rubs out the digits in it. A refused strip or a wrong digit costs no ribbon.
+- Start over takes back every strip, and so keeps a digit on a smudge that isn't in a cut strip.
 - Play again puts gold back on offer, however the field was won.
 - A hint undoes the first wrong turn, or else restores a smudge in a cut strip, or else cuts the next.
 - A link always gives the same puzzle. Links and saves hold only a field's key, so the setter's
