@@ -1,5 +1,8 @@
-import test_tabs { css, open_blank_tab, open_tab, wait }
-import ./helpers { cut, message, open, painted_crop, point_at, strips }
+import test_tabs { css, open_tab, wait }
+import ./helpers {
+  answer_to_1, answer_to_4, cut, message, open, painted_crop, pick, pick_from_season, point_at,
+  strips,
+}
 import ./rules/farm { Field }
 import ./words
 
@@ -18,8 +21,7 @@ test "the first field is drawn in wheat, in a green meadow" {
 test "each field keeps its own strips, through Back and a reload" {
   tab = open("/?field=1")
   cut(tab, [:north])
-  tab.click("Fields")
-  tab.click(css(".field", showing: "Puddle Lane"))
+  pick_from_season(tab, "Puddle Lane")
   expect tab.address() == "/?field=2" and strips(tab).is_empty()
   tab.back()
   expect strips(tab) == ["A1–D1"]
@@ -46,9 +48,7 @@ test "penciled digits, cut or standing, outlast a reload and a visit to another 
 // Saving and opening could both change and still agree, but players' saves are in this form.
 test "a save from the first version still opens" {
   attempt = `{"edges":["north","west","west"],"pencil":[6,0,9,0],"ribbon":"silver"}`
-  tab = open_blank_tab()
-  tab.store(:local, "progress", `{"attempts":{"7":` + attempt + `},"ribbons":{"1":"bronze"}}`)
-  tab.visit("/?field=7")
+  tab = open("/?field=7", save: `{"attempts":{"7":` + attempt + `},"ribbons":{"1":"bronze"}}`)
   expect strips(tab) == ["A1–G1", "A2–A4", "B2–B4"]
   expect tab.texts(css(".smudge")) == ["B2: 6", "E2: ?", "C3: 9", "F3: ?"]
   tab.click("Fields")
@@ -58,7 +58,7 @@ test "a save from the first version still opens" {
 test "the bare address leads to the first unsolved field, and then names it" {
   tab = open("/")
   expect tab.address() == "/?field=1"
-  cut(tab, [:north, :east, :west, :south, :south, :north])
+  cut(tab, answer_to_1)
   tab.visit("/")
   expect tab.address() == "/?field=2"
 }
@@ -76,22 +76,21 @@ test "two tabs don't lose each other's fields" {
 test "a bad link is explained, and the day's field goes by the date" {
   tab = open("/?field=nowhere")
   expect message(tab) == "That link names no field, so here is one from the season."
-  tab.click("Fields")
-  tab.click("Field of the day")
+  pick(tab, "Field of the day")
   expect tab.is_visible("Field of the day, 2027-03-01")
   expect message(tab) == "Pass 1 brought in 19. Which edge was it?"
 }
 
 test "a field that was reached by a bad link is still there after it's won and reloaded" {
   tab = open("/?field=nowhere")
-  cut(tab, [:north, :east, :west, :south, :south, :north])
+  cut(tab, answer_to_1)
   tab.reload()
   expect message(tab) == won
 }
 
 test "however a field was reached, its address gives a friend the same one" {
   tab = open("/")
-  cut(tab, [:north, :east, :west, :south, :south, :north])
+  cut(tab, answer_to_1)
   friend = open("/", browser: "friend's")
   keys = ["", "13", "03", "vast-100000", "huge-4", "small-007", "2027-02-30", "2027-02-28", "%20"]
   for key in keys {
@@ -113,22 +112,17 @@ test "a link gives the browser the puzzle that's pinned for it" {
 }
 
 test "the day's field goes by the player's own calendar" {
-  tab = open_blank_tab()
-  tab.set_time_zone("Pacific/Honolulu")
-  tab.visit("/")
-  tab.click("Fields")
-  tab.click("Field of the day")
+  tab = open("/", time_zone: "Pacific/Honolulu")
+  pick(tab, "Field of the day")
   expect tab.address() == "/?field=2027-02-28"
 }
 
 test "a new field has the size that was asked for, and an address that brings it back" {
   tab = open("/")
-  tab.click("Fields")
-  tab.click("New vast field")
+  pick(tab, "New vast field")
   (first, crop) = (tab.address(), tab.name_of(css("canvas")))
   expect first.starts_with("/?field=vast-")
-  tab.click("Fields")
-  tab.click("New vast field")
+  pick(tab, "New vast field")
   expect tab.name_of(css("canvas")) != crop
   tab.visit(first)
   expect tab.name_of(css("canvas")) == crop
@@ -155,7 +149,7 @@ const won = "The harvest is in, just ahead of the rain."
 
 test "a clean harvest wins gold, is remembered, and leads to the next field" {
   tab = open("/")
-  cut(tab, [:north, :east, :west, :south, :south, :north])
+  cut(tab, answer_to_1)
   expect message(tab) == won
   expect tab.texts(css(".award")) == ["Gold, for never a wrong turn"]
   tab.click("Next field")
@@ -166,9 +160,9 @@ test "a clean harvest wins gold, is remembered, and leads to the next field" {
 
 test "a solved field replays by itself, and again when asked" {
   tab = open("/")
-  cut(tab, [:north, :east, :west, :south, :south])
+  cut(tab, answer_to_1[..5])
   wait(4s)
-  cut(tab, [:north])
+  cut(tab, answer_to_1[5..])
   wait(2s)
   expect painted_crop(tab).ends_with("####")
   wait(4s)
@@ -184,10 +178,10 @@ test "a strip taken back costs the gold even after a reload, until the field is 
   cut(tab, [:north])
   tab.click("Take back")
   tab.reload()
-  cut(tab, [:north, :east, :west, :south, :south, :north])
+  cut(tab, answer_to_1)
   expect tab.texts(css(".award")) == ["Silver, for needing no hints"]
   tab.click("Play again")
-  cut(tab, [:north, :east, :west, :south, :south, :north])
+  cut(tab, answer_to_1)
   expect tab.texts(css(".award")) == ["Gold, for never a wrong turn"]
 }
 
@@ -202,7 +196,7 @@ test "a field isn't won until its smudge is right" {
   tab.pointer_down()
   tab.pointer_up()
   tab.press("{right % 9 + 1}")
-  cut(tab, [:north, :east, :west, :south, :west, :west])
+  cut(tab, answer_to_4)
   expect tab.count(css(".ticket.wrong")) == 1
   tab.click("Rub out")
   expect message(tab) == "Every strip is drawn. Now restore the yield at {words.cell_name(cell)}."
@@ -239,11 +233,11 @@ test "a hint for each of six strips and one smudge wins bronze" {
 
 test "a hint is remembered after a reload, and doesn't cost a gold that was won before" {
   tab = open("/")
-  cut(tab, [:north, :east, :west, :south, :south, :north])
+  cut(tab, answer_to_1)
   tab.click("Play again")
   tab.click("Hint")
   tab.reload()
-  cut(tab, [:east, :west, :south, :south, :north])
+  cut(tab, answer_to_1[1..])
   expect tab.texts(css(".award")) == ["Bronze, with a little help"]
   tab.click("Fields")
   expect tab.texts(css(".won")) == ["gold"]
@@ -251,7 +245,7 @@ test "a hint is remembered after a reload, and doesn't cost a gold that was won 
 
 test "a field that isn't finished has no ribbon, and a key can't undo one that is" {
   tab = open("/?field=4")
-  cut(tab, [:north, :east, :west, :south, :west, :west])
+  cut(tab, answer_to_4)
   tab.click("Fields")
   expect tab.count(css(".won")) == 0
   tab.click("Close")

@@ -1,16 +1,8 @@
 // These tests open the page on saves that have been damaged.
-import test_tabs { BrowserTab, css, open_blank_tab }
-import ./helpers { crosses, cut, message, open, strips }
+import test_tabs { BrowserTab, css }
+import ./helpers { answer_to_2, crosses, cut, message, open, pick_from_season, strips }
 
 with test_tabs
-
-fn open_with(save: Str?, address: Str) -> BrowserTab {
-  tab = open_blank_tab()
-  tab.set_frame_rate(4)
-  tab.store(:local, "progress", save)
-  tab.visit(address)
-  tab
-}
 
 fn is_loss_told(tab: BrowserTab) -> Bool { message(tab).contains("saved work couldn't be read") }
 
@@ -24,7 +16,7 @@ fn ribbons(tab: BrowserTab) -> List<Text> {
 
 test "a try that can't be read costs only itself, and the page says so" {
   tries = `{"1":{"edges":["north","east"]},"2":{"edges":["south"],"ribbon":"gld"}}`
-  tab = open_with(`{"attempts":` + tries + `,"ribbons":{"3":"gold"}}`, "/?field=1")
+  tab = open("/?field=1", save: `{"attempts":` + tries + `,"ribbons":{"3":"gold"}}`)
   expect strips(tab) == ["A1–D1", "D2–D4"] and is_loss_told(tab)
   expect ribbons(tab) == ["4 × 4", "4 × 4", "gold"]
   cut(tab, [:west])
@@ -33,20 +25,20 @@ test "a try that can't be read costs only itself, and the page says so" {
   expect not is_loss_told(tab)
   tab.visit("/?field=2")
   expect strips(tab).is_empty()
-  cut(tab, [:south, :north, :west, :south, :north])
+  cut(tab, answer_to_2)
   expect ribbons(tab) == ["4 × 4", "gold", "gold"]
 }
 
 test "so does a ribbon, and nothing is said of the same save when it's sound" {
   (ribbon, shown) = each(("gld", "4 × 4"), ("gold", "gold"))
   save = `{"attempts":{"1":{"edges":["north","east"]}},"ribbons":{"2":"?","3":"gold"}}`
-  tab = open_with(save.replace("?", ribbon), "/?field=1")
+  tab = open("/?field=1", save: save.replace("?", ribbon))
   expect strips(tab).size == 2 and is_loss_told(tab) == (ribbon == "gld")
   expect ribbons(tab) == ["4 × 4", shown, "gold"]
 }
 
 test "a save that's cut short is started afresh, which the page says until there's a new one" {
-  tab = open_with(`{"attempts":{"1":{"edg`, "/?field=1")
+  tab = open("/?field=1", save: `{"attempts":{"1":{"edg`)
   expect strips(tab).is_empty() and is_loss_told(tab)
   cut(tab, [:north])
   tab.reload()
@@ -54,13 +46,13 @@ test "a save that's cut short is started afresh, which the page says until there
 }
 
 test "nothing is said where there's no save, or an empty one" {
-  tab = open_with(each(none, some("\{}"), some(`{"attempts":null}`)), "/?field=1")
+  tab = open("/?field=1", save: each(none, some("\{}"), some(`{"attempts":null}`)))
   expect message(tab) == "Pass 1 brought in 18. Which edge was it?"
 }
 
 test "the loss is told at the bare address too, and beside a bad link" {
   address = each("/", "/?field=nowhere")
-  tab = open_with(`{"ribbons":{"1":"gold","2":"gld"}}`, address)
+  tab = open(address, save: `{"ribbons":{"1":"gold","2":"gld"}}`)
   expect tab.address() == "/?field=2" and is_loss_told(tab)
   expect message(tab).contains("That link names no field") == (address != "/")
 }
@@ -71,11 +63,10 @@ test "the text that couldn't be read is kept aside when a move replaces it" {
     (`{"ribbons":{"2":"gld"}}`, "progress.replaced"),
   )
 
-  tab = open_with(Text(save), "/?field=1")
+  tab = open("/?field=1", save: save)
   cut(tab, [:north])
   expect tab.stored(:local, key) == save
-  tab.click("Fields")
-  tab.click(css(".field", showing: "Puddle Lane"))
+  pick_from_season(tab, "Puddle Lane")
   expect not is_loss_told(tab)
 }
 
@@ -93,7 +84,7 @@ test "damage that comes while two tabs are playing costs neither its work" {
 }
 
 test "a save that rules out the whole field doesn't blame an earlier strip" {
-  tab = open_with(`{"attempts":{"2":{"hinted":[[0,0,4,4]]}},"ribbons":{}}`, "/?field=2")
+  tab = open("/?field=2", save: `{"attempts":{"2":{"hinted":[[0,0,4,4]]}},"ribbons":{}}`)
   expect crosses(tab).is_empty()
   expect message(tab) == "The weight of pass 1 is washed out. Which edge lets the rest work out?"
 }

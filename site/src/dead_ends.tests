@@ -1,6 +1,6 @@
 // These tests follow false trails, and read back what the page remembers of them.
 import test_tabs { css, wait }
-import ./helpers { crosses, cut, marks, message, open, strips }
+import ./helpers { answer_to_2, crosses, cut, marks, message, open, pick_from_season, strips }
 import ./rules/plot { Edge }
 
 with test_tabs
@@ -25,8 +25,7 @@ test "a hint's dead end is crossed unexplored, through a reload and a visit to a
   expect message(tab) == "Pass 1 was the first wrong turn: every way on fails by ticket 5."
   tab.reload()
   expect crosses(tab) == [:west]
-  tab.click("Fields")
-  tab.click(css(".field", showing: "Lark Rise"))
+  pick_from_season(tab, "Lark Rise")
   expect crosses(tab).is_empty()
   tab.back()
   expect crosses(tab) == [:west]
@@ -66,7 +65,7 @@ test "F leaves a dead end crossed and costs the gold, and Play again forgets it"
   expect strips(tab).is_empty()
   expect message(tab) == "The north edge leaves A2–D4, a dead end: every way on fails by ticket 2."
 
-  cut(tab, [:south, :north, :west, :south, :north])
+  cut(tab, answer_to_2)
   expect tab.texts(css(".award")) == ["Silver, for needing no hints"]
   expect marks(tab).is_empty() and crosses(tab).is_empty()
   tab.click("Replay")

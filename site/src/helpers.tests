@@ -5,10 +5,27 @@ import ./rules/plot { Edge, Plot }
 import ./rules/puzzle { Puzzle }
 import ./scene/layout { Layout, Point, tile }
 
-// Opens the page with few frames a second, since painting them is most of what a test costs.
-pub fn open(address: Str, browser: Str = "tab") -> BrowserTab {
+// The edges that solve fields 1, 2 and 4 of the season. Field 4 also needs a 9 on its smudge, D2.
+pub const answer_to_1: List<Edge> = [:north, :east, :west, :south, :south, :north]
+pub const answer_to_2: List<Edge> = [:south, :north, :west, :south, :north]
+pub const answer_to_4: List<Edge> = [:north, :east, :west, :south, :west, :west]
+
+// Opens the page with few frames a second, since painting them is most of what a test costs. Tabs
+// of one `browser` share its storage, and `save` is put there before the page loads.
+pub fn open(
+  address: Str,
+  browser: Str = "tab",
+  save: Str? = none,
+  has_touch: Bool = false,
+  window: (Int, Int)? = none,
+  time_zone: Str? = none,
+) -> BrowserTab {
   tab = open_blank_tab(browser: browser)
   tab.set_frame_rate(4)
+  if save is not none { tab.store(:local, "progress", save) }
+  if has_touch { tab.add_touch_screen() }
+  if window is some((width, height)) { tab.resize(width, height) }
+  if time_zone is some(zone) { tab.set_time_zone(zone) }
   tab.visit(address)
   wait(500ms)
   tab
@@ -17,6 +34,14 @@ pub fn open(address: Str, browser: Str = "tab") -> BrowserTab {
 pub fn cut(tab: BrowserTab, edges: [Edge]) {
   for edge in edges { tab.click(css(".edge.{edge.name}")) }
 }
+
+// Presses a button in Fields, such as "Field of the day".
+pub fn pick(tab: BrowserTab, button: Str) {
+  tab.click("Fields")
+  tab.click(button)
+}
+
+pub fn pick_from_season(tab: BrowserTab, title: Str) { pick(tab, css(".field", showing: title)) }
 
 pub fn message(tab: BrowserTab) -> Text { tab.texts(css(".desk [role=status]")).join("") }
 

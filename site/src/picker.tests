@@ -1,24 +1,19 @@
 import clock { FakeClock }
 import test_tabs { BrowserTab, css }
 import time
-import ./helpers { cut, message, open, puzzle_of, strips }
+import ./helpers { cut, message, open, pick, pick_from_season, puzzle_of, strips }
 import ./rules/board { Board }
 import ./words
 
 with test_tabs
 
-fn press(tab: BrowserTab, button: Str) {
-  tab.click("Fields")
-  tab.click(button)
-}
-
 fn tickets(tab: BrowserTab) -> Text { tab.texts(css(".load")).join(" ") }
 
 test "the season's fields open as before, whether or not they need the storm" {
   tab = open("/?field=2")
-  press(tab, css(".field", showing: "Home Paddock"))
+  pick_from_season(tab, "Home Paddock")
   expect tickets(tab) == "18 24 ? 10 5 ?"
-  press(tab, css(".field", showing: "Lark Rise"))
+  pick_from_season(tab, "Lark Rise")
   expect tickets(tab) == "32 ? 8 ? 11 7 ?"
 }
 
@@ -28,7 +23,7 @@ test "twenty new fields of a size all differ, keep its shape, and need the storm
   tab = open("/")
   var crops = Set<Text>()
   for _ in 0..20 {
-    press(tab, "New {size} field")
+    pick(tab, "New {size} field")
     named = puzzle_of(tab)
     (clues, crop) = (named.clues, tab.name_of(css("canvas")))
     expect crop == words.standing_crop(Board(clues))
@@ -48,7 +43,7 @@ fn noon_on(day: Str) -> FakeClock {
 
 test "a day whose field already needs the storm keeps it" with Clock = noon_on("2027-01-10") {
   tab = open("/")
-  press(tab, "Field of the day")
+  pick(tab, "Field of the day")
   expect tickets(tab) == "26 16 ? 15 10 ? 13 8" and tab.is_visible("Field of the day, 2027-01-10")
   expect tab.address() == "/?field=2027-01-10"
   cut(tab, [:east, :south, :west, :east, :south, :east])
@@ -66,11 +61,11 @@ test "a day whose field already needs the storm keeps it" with Clock = noon_on("
 test "two browsers get one field, and a second press keeps the strips"
     with Clock = noon_on("2027-01-19") {
   (tab, friend) = (open("/"), open("/", browser: "friend's"))
-  press(tab, "Field of the day")
-  press(friend, "Field of the day")
+  pick(tab, "Field of the day")
+  pick(friend, "Field of the day")
   expect tickets(tab) == "38 ? 29 15 28 ? 21" and tickets(friend) == tickets(tab)
   cut(tab, [:east, :east])
-  press(tab, "Field of the day")
+  pick(tab, "Field of the day")
   expect strips(tab) == ["F1–F5", "E1–E5"]
   cut(tab, [:east])
   expect message(tab)
@@ -81,18 +76,18 @@ test "any other day gets a new field, and its old link keeps its puzzle and its 
     with Clock = noon_on("2027-01-11") {
   tab = open("/?field=2027-01-11")
   cut(tab, [:west, :west])
-  press(tab, "Field of the day")
+  pick(tab, "Field of the day")
   expect tab.address() == "/?field=2027-01-11-storm" and puzzle_of(tab).needs_storm()
   expect tab.is_visible("Field of the day, 2027-01-11")
   expect tickets(tab) == "? 16 ? 21 13 21 8 ?" and strips(tab).is_empty()
   tab.click("Hint")
 
   (pressed, linked) = (open("/", browser: "friend's"), open(tab.address(), browser: "cousin's"))
-  press(pressed, "Field of the day")
+  pick(pressed, "Field of the day")
   expect tickets(pressed) == tickets(tab) and tickets(linked) == tickets(tab)
 
   tab.visit("/?field=2027-01-11")
   expect tickets(tab) == "? 20 26 17 19 13 ?" and strips(tab) == ["A1–A5", "B1–B5"]
-  press(tab, "Field of the day")
+  pick(tab, "Field of the day")
   expect strips(tab).size == 1
 }

@@ -1,8 +1,7 @@
 // These tests play one field in several tabs, which share the browser's storage.
 import random { Rng }
-import test_tabs { BrowserTab, css, open_blank_tab }
-import ./helpers { crosses, cut, marks, message, open, strips }
-import ./rules/plot { Edge }
+import test_tabs { BrowserTab, css }
+import ./helpers { answer_to_1, answer_to_2, crosses, cut, marks, message, open, strips }
 
 with test_tabs
 
@@ -17,7 +16,7 @@ test "a move in a tab that was left open doesn't undo the work in another" {
 test "a hint in one tab costs the gold in another" {
   (helped, other) = (open("/?field=1"), open("/?field=1"))
   helped.click("Hint")
-  cut(other, [:north, :east, :west, :south, :south, :north])
+  cut(other, answer_to_1)
   expect other.texts(css(".award")) == ["Bronze, with a little help"]
 }
 
@@ -29,7 +28,7 @@ test "a tab that missed another's moves catches up, and drops the move that it w
   tab.click(each("Start over", "Hint"))
   expect strips(tab) == ["A1–D1", "D2–D4", "A2–A4"]
   expect message(tab) == "This field has moved on in another tab, so here it is as it stands now."
-  cut(tab, [:south, :south, :north])
+  cut(tab, answer_to_1[3..])
   expect tab.texts(css(".award")) == ["Gold, for never a wrong turn"]
 }
 
@@ -42,10 +41,7 @@ test "a move on another field leaves this tab's chosen smudge alone" {
 
 test "a try from before dead ends opens with them marked, and two tabs share them" {
   attempt = `{"edges":["south","east","west"],"pencil":[0],"ribbon":"gold"}`
-  first = open_blank_tab()
-  first.set_frame_rate(4)
-  first.store(:local, "progress", `{"attempts":{"4":` + attempt + `},"ribbons":{}}`)
-  first.visit("/?field=4")
+  first = open("/?field=4", save: `{"attempts":{"4":` + attempt + `},"ribbons":{}}`)
   expect strips(first) == ["A4–D4", "D1–D3", "A1–A3"] and marks(first) == [1, 2, 3]
 
   second = open("/?field=4")
@@ -78,7 +74,7 @@ test "a save that's been edited to rule out the answer crosses out none of it" {
   edited = `{"attempts":{"2":{"reached":` + patches + `,"hinted":` + patches + `}}}`
   tab = open("/?field=2")
   tab.store(:local, "progress", edited)
-  for edge in [Edge.south, Edge.north, Edge.west, Edge.south, Edge.north] {
+  for edge in answer_to_2 {
     expect crosses(tab).is_empty() and marks(tab).is_empty()
     cut(tab, [edge])
   }

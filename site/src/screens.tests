@@ -1,5 +1,5 @@
 // These tests look for clues and controls that are cut off or covered, in windows of many sizes.
-import test_tabs { BoundingBox, BrowserTab, css, open_blank_tab, wait }
+import test_tabs { BoundingBox, BrowserTab, css, wait }
 import ./helpers { crosses, cut, marks, open, pixel_at }
 
 with test_tabs
@@ -178,18 +178,10 @@ test "the four buttons under that line can be pressed, on a small phone and in a
   }
 }
 
-fn open_fields(has_touch: Bool) -> BrowserTab {
-  tab = open_blank_tab()
-  if has_touch { tab.add_touch_screen() }
-  tab.set_frame_rate(4)
-  tab.store(:local, "progress", `{"ribbons":{"1":"gold","10":"silver","12":"bronze"}}`)
-  tab.visit("/?field=1")
-  tab.click("Fields")
-  tab
-}
-
 test "on a narrow phone, the four buttons under Further afield are whole" {
-  tab = open_fields(each(true, false))
+  save = `{"ribbons":{"1":"gold","10":"silver","12":"bronze"}}`
+  tab = open("/?field=1", save: save, has_touch: each(true, false))
+  tab.click("Fields")
   (width, height) = each((320, 568), (340, 600))
   resize(tab, width, height)
   tab.focus("Close")

@@ -1,20 +1,10 @@
 // These tests swipe in windows that are shorter than the page.
 import random
-import test_tabs { BoundingBox, BrowserTab, css, open_blank_tab, wait }
-import ./helpers { cut, message, pixel_at, puzzle_of, strips }
+import test_tabs { BoundingBox, BrowserTab, css, wait }
+import ./helpers { answer_to_4, cut, message, open, pixel_at, puzzle_of, strips }
 import ./scene/layout { Point }
 
 with test_tabs
-
-fn open_on_phone(key: Str, width: Int, height: Int) -> BrowserTab {
-  tab = open_blank_tab()
-  tab.add_touch_screen()
-  tab.set_frame_rate(4)
-  tab.resize(width, height)
-  tab.visit("/?field={key}")
-  wait(500ms)
-  tab
-}
 
 // Where the picture's top is in the window, which shows how far the page has scrolled.
 fn top_of(tab: BrowserTab) -> F64 { tab.bounding_box(css("canvas")).y }
@@ -44,14 +34,14 @@ fn is_in_view(tab: BrowserTab, part: Str, height: Int) -> Bool {
 
 test "on a phone that's held sideways, swipes from the scenery reach the tickets and the keypad" {
   (width, height) = each((667, 331), (740, 300))
-  tab = open_on_phone("4", width, height)
+  tab = open("/?field=4", has_touch: true, window: (width, height))
   center_the_picture(tab, height)
   centered = top_of(tab)
   expect centered <= 0.0
   swipe(tab, pixel_at(tab, 0.5, 0.5), pixel_at(tab, 3.5, 0.5))
   swipe(tab, pixel_at(tab, 3.5, 1.5), pixel_at(tab, 3.5, 3.5))
   expect strips(tab) == ["A1–D1", "D2–D4"] and top_of(tab) == centered
-  cut(tab, [:west, :south, :west, :west])
+  cut(tab, answer_to_4[2..])
 
   center_the_picture(tab, height)
   swipe(tab, pixel_at(tab, -2.5, 0.0), pixel_at(tab, -2.5, 4.0))
@@ -75,7 +65,7 @@ fn cells_away(x: F64, y: F64, columns: F64, rows: F64) -> F64 {
 test "any swipe up or down from the far scenery scrolls and cuts nothing, and no other scrolls" {
   set_time_limit(2m)
   (key, width, height) = each(("4", 667, 331), ("7", 320, 400), ("12", 844, 390))
-  tab = open_on_phone(key, width, height)
+  tab = open("/?field={key}", has_touch: true, window: (width, height))
   (field, prompt) = (puzzle_of(tab).clues.field, message(tab))
   (columns, rows) = (F64(field.width()), F64(field.height()))
   var rng = random.new(1), far_swipes = 0, near_swipes = 0
@@ -112,7 +102,7 @@ test "any swipe up or down from the far scenery scrolls and cuts nothing, and no
 }
 
 test "a finger's drag along each edge cuts it and doesn't scroll, even if it begins off the wheat" {
-  tab = open_on_phone("7", 667, 331)
+  tab = open("/?field=7", has_touch: true, window: (667, 331))
   center_the_picture(tab, 331)
   centered = top_of(tab)
   swipe(tab, pixel_at(tab, -1.9, 0.5), pixel_at(tab, 6.5, 0.7))
@@ -125,7 +115,7 @@ test "a finger's drag along each edge cuts it and doesn't scroll, even if it beg
 
 test "a line down a column from the far scenery cuts it only if the page has nowhere to scroll" {
   (height, expected) = each((800, 1), (400, 0))
-  tab = open_on_phone("7", 390, height)
+  tab = open("/?field=7", has_touch: true, window: (390, height))
   center_the_picture(tab, height)
   swipe(tab, pixel_at(tab, -0.5, 0.5), pixel_at(tab, 6.5, 0.5))
   swipe(tab, pixel_at(tab, 0.5, -1.5), pixel_at(tab, 0.5, 3.5))
