@@ -2,7 +2,7 @@ import ./rules/farm { Field }
 import ./rules/game { Game }
 import ./rules/grid { Yield }
 import ./rules/progress { Attempt }
-import ./rules/samples { board_of, clues_of }
+import ./rules/samples { board_after, board_of, clues_of, smudge }
 
 // What the page says when this edge is pressed, unless it's cut.
 fn refusal_of(take board: Board, edge: Edge) -> Text? {
@@ -50,8 +50,8 @@ test "the other refusals name the column, or count the tickets" {
 }
 
 fn advice_after(edges: [Edge], digit: Yield?) -> Text {
-  var board = board_of(clues_of("12? 456", [9, none, 2, 5], pace: 3), edges)
-  board.pencil(Cell { row: 0, column: 2 }, digit)
+  var board = board_after(edges, pace: 3)
+  board.pencil(smudge, digit)
   advice(board, DeadEnds {})
 }
 
@@ -72,14 +72,13 @@ test "the advice warns of the rain on the last pass that a column is dry" {
 }
 
 test "a hint counts passes from 1, and names a cell by its column and then its row" {
-  lost = board_of(clues_of("12? 456", [9, none, 2, 5], pace: 2), [:north])
+  lost = board_after([:north])
   expect hint_given(lost, :rewind(0))
     == "Pass 1 was the first wrong turn: every way on fails by ticket 3."
 
-  board = board_of(clues_of("12? 456", [9, none, 2, 5]), [:east])
+  board = board_after([:east])
   expect hint_given(board, :cut(:west)) == "Pass 2 took the west edge."
-  expect hint_given(board, :pencil(Cell { row: 0, column: 2 }, 3))
-    == "C1 has to be 3 to make up its strip's load."
+  expect hint_given(board, :pencil(smudge, 3)) == "C1 has to be 3 to make up its strip's load."
 }
 
 test "the picture's words, and a strip's name, keep rows and columns apart" {
@@ -90,7 +89,7 @@ test "the picture's words, and a strip's name, keep rows and columns apart" {
 }
 
 test "a dead end's refusal names the patch, and the ticket that stops its longest trail" {
-  board = board_of(clues_of("12? 456", [9, none, 2, 5], pace: 2), [])
+  board = board_after([])
   expect refusal(board, :north, :dead_end)
     == "The north edge leaves A2–C2, a dead end: every way on fails by ticket 3."
 }
@@ -100,13 +99,13 @@ fn advice_in_dead_end(board: Board) -> Text {
 }
 
 test "a dead end takes the place of the prompt and the rain warning, and of nothing else" {
-  clues = clues_of("12? 456", [9, none, 2, 5], pace: each(2, 3))
-  var board = board_of(clues, [:north])
+  pace = each(2, 3)
+  var board = board_after([:north], pace: pace)
   expect advice_in_dead_end(board)
     == "Every edge here is refused or crossed out, so an earlier strip is wrong."
-  expect advice_in_dead_end(board_of(clues, [:north, :west]))
+  expect advice_in_dead_end(board_after([:north, :west], pace: pace))
     == "No edge fits pass 3, so an earlier strip is wrong. Take one back."
-  board.pencil(Cell { row: 0, column: 2 }, 1)
+  board.pencil(smudge, 1)
   expect advice_in_dead_end(board) == "Strip 1 now adds up to 4, but its ticket says 9."
 }
 

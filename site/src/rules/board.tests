@@ -1,10 +1,4 @@
-import ./samples { board_of, clues_of }
-
-const smudge = Cell { row: 0, column: 2 }
-
-fn board_after(edges: [Edge]) -> Board {
-  board_of(clues_of("12? 456", [9, none, 2, 5], pace: 2), edges)
-}
+import ./samples { board_after, smudge }
 
 test "a field is solved once the strips are drawn and the smudge is right" {
   var board = board_after([:east, :west, :north, :south])

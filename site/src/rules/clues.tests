@@ -1,25 +1,23 @@
-import ./samples { answer_of, clues_of }
+import ./samples { answer_of, clues_of, sample_answer, sample_clues }
 
-fn sample(pace: Int = 2) -> Clues { clues_of("12? 456", [9, none, 2, 5], pace: pace) }
-
-fn true_answer() -> Answer { answer_of("123 456", [:east, :west, :north, :west]) }
+fn true_answer() -> Answer { answer_of("123 456", sample_answer) }
 
 test "the true harvest is accepted" {
-  expect sample().accept(true_answer())
-  expect sample().smudges() == [Cell { row: 0, column: 2 }]
+  expect sample_clues().accept(true_answer())
+  expect sample_clues().smudges() == [Cell { row: 0, column: 2 }]
 }
 
 test "a yield that's wrong, missing or changed from the print is refused" {
   rows = each("124 456", "12? 456", "223 456")
-  expect not sample().accept(answer_of(rows, [:east, :west, :north, :west]))
+  expect not sample_clues().accept(answer_of(rows, sample_answer))
 }
 
 test "a strip that doesn't weigh its load is refused" {
-  expect not sample().accept(answer_of("123 456", [:east, :west, :south, :west]))
+  expect not sample_clues().accept(answer_of("123 456", [:east, :west, :south, :west]))
 }
 
 test "a harvest that the storm catches is refused" {
-  expect not sample(pace: 1).accept(true_answer())
+  expect not sample_clues(pace: 1).accept(true_answer())
 }
 
 test "the last ticket has to be the one that clears the field" {

@@ -1,14 +1,11 @@
 import json
 import ./farm { Field, SeasonField }
 import ./plot { Plot }
-import ./samples { answer_of, clues_of }
-
-const smudge = Cell { row: 0, column: 2 }
-const route: List<Edge> = [:east, :west, :north, :west]
+import ./samples { answer_of, sample_answer, sample_clues, smudge }
 
 fn sample() -> Game {
-  clues = clues_of("12? 456", [9, none, 2, 5], pace: 2)
-  Game(Puzzle.of(clues, answer_of("123 456", route)) else panic("it has one answer"))
+  answer = answer_of("123 456", sample_answer)
+  Game(Puzzle.of(sample_clues(), answer) else panic("it has one answer"))
 }
 
 type Slip = refused_strip | wrong_digit | take_back | hint
@@ -26,7 +23,7 @@ fn ribbon_after(slips: [Slip]) -> Ribbon {
     }
   }
 
-  for edge in route[game.board.passes.size..] { expect game.cut(edge) is none }
+  for edge in sample_answer[game.board.passes.size..] { expect game.cut(edge) is none }
   game.pencil(smudge, 3)
   expect game.board.is_solved()
   game.ribbon
@@ -129,7 +126,7 @@ test "a strip into a known dead end is refused at no cost, until the field is pl
   expect game.cut(:north) is none and game.cut(:west) is none and game.rewind(0)
   before = copy game
   expect game.cut(:north) == :dead_end and game == before
-  for edge in route { expect game.cut(edge) is none }
+  for edge in sample_answer { expect game.cut(edge) is none }
   game.pencil(smudge, 3)
   game.play_again()
   expect game == sample()
@@ -148,7 +145,7 @@ test "a save that's been edited to rule out every patch still lets the answer be
   }
 
   var game = Game(sample().puzzle, attempt: Attempt { reached: listed, hinted: listed })
-  for edge in route {
+  for edge in sample_answer {
     expect game.cut(edge) is none and game.dead_ends().fork(game.board) is none
   }
 }

@@ -1,8 +1,8 @@
-import ./samples { clues_of }
+import ./samples { clues_of, sample_clues }
 
 test "a damaged save is kept only as far as it follows the rules" {
   saved = Attempt { edges: ["east", each("up", "north"), "west"], pencil: [each(-1, 10), 4] }
-  resumed = saved.resume(clues_of("12? 456", [9, none, 2, 5], pace: 2))
+  resumed = saved.resume(sample_clues())
   expect Attempt.of(resumed, :gold) == Attempt { edges: ["east"], pencil: [0] }
 }
 

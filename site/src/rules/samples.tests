@@ -55,3 +55,16 @@ pub fn board_of(clues: Clues, edges: [Edge]) -> Board {
 
   board
 }
+
+// The sample that most tests use. Its answer is `sample_answer`, with a 3 on the smudge. North fits
+// the first ticket too, and then only west can follow, which leaves B2 and C2 with no edge that
+// weighs 2.
+pub fn sample_clues(pace: Int = 2) -> Clues { clues_of("12? 456", [9, none, 2, 5], pace: pace) }
+
+pub const sample_answer: List<Edge> = [:east, :west, :north, :west]
+pub const smudge = Cell { row: 0, column: 2 }
+
+// The sample's board once these edges have been cut.
+pub fn board_after(edges: [Edge], pace: Int = 2) -> Board {
+  board_of(sample_clues(pace: pace), edges)
+}

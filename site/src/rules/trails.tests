@@ -1,15 +1,9 @@
-// The answer is east, west, north and west. North fits the first ticket too, and then only west can
-// follow, which leaves B2 and C2 with no edge that weighs 2.
-import ./samples { board_of, clues_of }
-
-fn board_after(edges: [Edge]) -> Board {
-  board_of(clues_of("12? 456", [9, none, 2, 5], pace: 2), edges)
-}
+import ./samples { board_after, board_of, clues_of, sample_answer, sample_clues }
 
 fn left_by(edges: [Edge]) -> Plot { board_after(edges).standing() }
 
 fn dead_ends_of(reached: List<Plot>, hinted: List<Plot> = []) -> DeadEnds {
-  Trails { reached, hinted }.dead_ends(board_after([]).clues)
+  Trails { reached, hinted }.dead_ends(sample_clues())
 }
 
 test "a patch is a dead end once it and every way on have been reached, in any order" {
@@ -27,7 +21,7 @@ test "a hinted patch is a dead end unexplored, and settles the one before it if 
 }
 
 test "a bare field is no dead end, and nor is a plot outside the field" {
-  won = board_after([:east, :west, :north, :west])
+  won = board_after(sample_answer)
   huge = Plot { top: Int.min_value(), left: 0, bottom: Int.max_value(), right: 3 }
   beside = Plot { top: 0, left: 3, bottom: 1, right: 5 }
   expect dead_ends_of(won.passes.map(pass => pass.rest()) + [huge, beside]).patches.is_empty()
@@ -47,7 +41,7 @@ test "an edge that's refused anyway isn't crossed" {
 }
 
 test "a dead end fails by the ticket that stops its longest trail" {
-  clues = board_after([]).clues
+  clues = sample_clues()
   expect fails_by(clues, 1, left_by([:north])) == 3
   expect fails_by(clues, 2, left_by([:north, :west])) == 3
 
