@@ -4,8 +4,6 @@ import { deepEqual, ok } from "node:assert/strict"
 import { run } from "./support/chromium.mjs"
 import { force_colors, is_readable, read_ink } from "./support/ink.mjs"
 
-const take_back = ".tools button"
-
 async function expect_to_read(tab, selector, texts) {
   const found = await read_ink(tab, selector)
   deepEqual(found.map(one => one.text), texts)
@@ -23,25 +21,26 @@ async function in_each_theme(tab, test) {
 await run({
   "a ticket can be read once it's cut, and once it's the current one": tab => in_each_theme(tab, async () => {
     await tab.open("5")
-    await tab.click(".south")
+    await tab.cut("south")
     await expect_to_read(tab, ".drawn .load", ["32"])
-    await tab.click(".north")
+    await tab.cut("north")
     await expect_to_read(tab, ".dead .turn, [aria-current] .load", ["2", "8"])
 
     await tab.open("8")
-    for (const edge of [".west", ".south"]) await tab.click(edge)
+    await tab.cut("west", "south")
     await expect_to_read(tab, "li:first-child .load, [aria-current] .load", ["30", "18"])
   }),
 
   "a crossed edge's word and sum can be read": tab => in_each_theme(tab, async () => {
     await tab.open("5")
-    for (const button of [".south", ".north", take_back]) await tab.click(button)
+    await tab.cut("south", "north")
+    await tab.press("Take back")
     await expect_to_read(tab, ".crossed :is(small, b)", ["north", "32"])
   }),
 
   "so can the open field's button in Fields": tab => in_each_theme(tab, async () => {
     await tab.open("5")
-    await tab.click("header button")
+    await tab.press("Fields")
     await expect_to_read(tab, ".field[aria-current] :is(b, small)", ["5. Lark Rise", "5 × 4"])
   }),
 })

@@ -6,16 +6,29 @@ import { force_colors, is_readable, read_ink } from "./support/ink.mjs"
 
 const clues = ".ticket :is(.turn, .load), .edge :is(small, b), .smudge, .digit:not([aria-label])"
 
-// On field 5, these bring a wrong total, a crossed edge under the mouse, a mark, a return to a
-// ticket, and hints up to the win.
-const moves = [
-  [".south"], [".digit"], [".north", ".tools button", ".north"], [".smudge"], [".south"], [".drawn"],
-  Array(4).fill(".hint"), Array(5).fill(".hint"),
-]
+async function take_hints(tab, count) {
+  for (let taken = 0; taken < count; taken++) await tab.press("Hint")
+}
 
-async function expect_to_read_all(tab) {
+// A game on field 5, in which each move is named for what it puts on the screen.
+const moves = {
+  "a strip with a smudge": tab => tab.cut("south"),
+  "a wrong total": tab => tab.press("1"),
+  async "a crossed edge under the mouse"(tab) {
+    await tab.cut("north")
+    await tab.press("Take back")
+    await tab.cut("north")
+  },
+  "a chosen smudge": tab => tab.press("D2: ?"),
+  "a marked ticket": tab => tab.cut("south"),
+  "a return to the first ticket": tab => tab.press_ticket(1),
+  "a field that's half cut": tab => take_hints(tab, 4),
+  "a win": tab => take_hints(tab, 5),
+}
+
+async function expect_to_read_all(tab, moment) {
   const found = await read_ink(tab, clues)
-  deepEqual(found.filter(one => !is_readable(one)), [])
+  deepEqual({ moment, unreadable: found.filter(one => !is_readable(one)) }, { moment, unreadable: [] })
 
   // Just the current ticket, and just the stubs of marked ones, stand out from the page.
   const parts = await tab.ask(all => [...document.querySelectorAll(all)].map(one => ({
@@ -44,10 +57,10 @@ async function play(tab, theme, width) {
   await tab.resize(width, 800, { touch: false, scale: 2 })
   await force_colors(tab, theme)
   await tab.open("5")
-  await expect_to_read_all(tab)
-  for (const buttons of moves) {
-    for (const button of buttons) await tab.click(button)
-    await expect_to_read_all(tab)
+  await expect_to_read_all(tab, "an uncut field")
+  for (const [name, move] of Object.entries(moves)) {
+    await move(tab)
+    await expect_to_read_all(tab, name)
   }
 
   deepEqual(await tab.texts(".award"), ["Bronze, with a little help"])

@@ -25,7 +25,7 @@ function find_clipped() {
 async function try_each_width(tab, touch) {
   await tab.resize(320, 568, { touch })
   await tab.open("1")
-  await tab.click("header button")
+  await tab.press("Fields")
   await tab.ask(() => Promise.allSettled(document.getAnimations().map(one => one.finished)))
   for (let width = 320; width <= 1440; width += width < 480 ? 2 : 24) {
     await tab.resize(width, 568, { touch })

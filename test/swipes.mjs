@@ -20,7 +20,7 @@ async function open(tab) {
 await run({
   async "a flick from the far scenery up a column scrolls, and cuts nothing"(tab) {
     await open(tab)
-    await tab.tap(".north")
+    await tab.tap_edge("north")
     const { left, top, bottom, cell } = await tab.field(7)
     const x = left + cell / 2
     await flick(tab, [{ x, y: bottom + cell + 2, radiusX: 16, radiusY: 16 }], [{ x, y: top }])

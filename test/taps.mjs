@@ -19,7 +19,7 @@ await run({
       deepEqual(await chosen(tab), ["E2: ?"])
       await tab.touch({ ...at(field, 7, 3.5), x: field.right - 3 })
       deepEqual([await chosen(tab), await tab.strips()], [["G4: ?"], []])
-      await tab.tap(".east")
+      await tab.tap_edge("east")
       deepEqual(await tab.strips(), ["G1–G7"])
     }
   },

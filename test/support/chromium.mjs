@@ -138,9 +138,8 @@ class Tab {
     await this.settle()
   }
 
-  // Clicks the middle of an element, and leaves the mouse there.
-  async click(selector) {
-    const { x, y, width, height } = await this.box(selector)
+  // Clicks the middle of a box, and leaves the mouse there.
+  async click({ x, y, width, height }) {
     const click = { x: x + width / 2, y: y + height / 2, button: "left", clickCount: 1 }
     for (const type of ["mousePressed", "mouseReleased"]) {
       await this.send("Input.dispatchMouseEvent", { type, ...click })
@@ -149,8 +148,26 @@ class Tab {
     await this.settle()
   }
 
-  async tap(selector) {
-    const { x, y, width, height } = await this.box(selector)
+  // Clicks the button that has just these words on it.
+  async press(label) {
+    await this.click(await this.ask(words => {
+      const button = [...document.querySelectorAll("button")].find(one => one.textContent === words)
+      if (!button) throw Error(`no button says ${words}`)
+      return button.getBoundingClientRect().toJSON()
+    }, label))
+  }
+
+  async press_ticket(number) { await this.click(await this.box(`li:nth-child(${number}) .ticket`)) }
+
+  edge_button(edge) { return this.box(`.edge.${edge}`) }
+
+  // Clicks the buttons of these edges in turn.
+  async cut(...edges) {
+    for (const edge of edges) await this.click(await this.edge_button(edge))
+  }
+
+  async tap_edge(edge) {
+    const { x, y, width, height } = await this.edge_button(edge)
     await this.touch({ x: x + width / 2, y: y + height / 2 })
   }
 }
