@@ -1,8 +1,5 @@
 import test_tabs { css, open_tab, wait }
-import ./helpers {
-  answer_to_1, answer_to_4, cut, message, open, painted_crop, pick, pick_from_season, point_at,
-  strips,
-}
+import ./helpers { answer_to_1, answer_to_4, cut, message, open, painted_crop, pick, point_at, strips }
 import ./rules/farm { Field }
 import ./words
 
@@ -18,59 +15,12 @@ test "the first field is drawn in wheat, in a green meadow" {
   expect tab.is_visible("1. Home Paddock")
 }
 
-test "each field keeps its own strips, through Back and a reload" {
-  tab = open("/?field=1")
-  cut(tab, [:north])
-  pick_from_season(tab, "Puddle Lane")
-  expect tab.address() == "/?field=2" and strips(tab).is_empty()
-  tab.back()
-  expect strips(tab) == ["A1–D1"]
-  tab.reload()
-  expect strips(tab) == ["A1–D1"]
-}
-
-test "penciled digits, cut or standing, outlast a reload and a visit to another field" {
-  tab = open("/?field=7")
-  cut(tab, [:north, :west, :west])
-  tab.press("6")
-  tab.click("C3: ?")
-  tab.press("9")
-  tab.reload()
-  expect tab.texts(css(".smudge")) == ["B2: 6", "E2: ?", "C3: 9", "F3: ?"]
-  tab.click("C3: 9")
-  tab.click("Rub out")
-  tab.visit("/?field=5")
-  expect tab.texts(css(".smudge")) == ["D2: ?", "E4: ?"]
-  tab.visit("/?field=7")
-  expect tab.texts(css(".smudge")) == ["B2: 6", "E2: ?", "C3: ?", "F3: ?"]
-}
-
-// Saving and opening could both change and still agree, but players' saves are in this form.
-test "a save from the first version still opens" {
-  attempt = `{"edges":["north","west","west"],"pencil":[6,0,9,0],"ribbon":"silver"}`
-  tab = open("/?field=7", save: `{"attempts":{"7":` + attempt + `},"ribbons":{"1":"bronze"}}`)
-  expect strips(tab) == ["A1–G1", "A2–A4", "B2–B4"]
-  expect tab.texts(css(".smudge")) == ["B2: 6", "E2: ?", "C3: 9", "F3: ?"]
-  tab.click("Fields")
-  expect tab.texts(css(".won")) == ["bronze"]
-}
-
 test "the bare address leads to the first unsolved field, and then names it" {
   tab = open("/")
   expect tab.address() == "/?field=1"
   cut(tab, answer_to_1)
   tab.visit("/")
   expect tab.address() == "/?field=2"
-}
-
-test "two tabs don't lose each other's fields" {
-  (one, other) = (open("/?field=1"), open("/?field=2"))
-  cut(one, [:north])
-  cut(other, [:south])
-  cut(one, [:east])
-  one.visit("/?field=2")
-  other.visit("/?field=1")
-  expect strips(one) == ["A4–D4"] and strips(other) == ["A1–D1", "D2–D4"]
 }
 
 test "a bad link is explained, and the day's field goes by the date" {

@@ -1,6 +1,6 @@
-// These tests open the page on saves that have been damaged.
+// These tests give the page saves that it wouldn't write: old, damaged or edited by hand.
 import test_tabs { BrowserTab, css }
-import ./helpers { answer_to_2, crosses, cut, message, open, pick_from_season, strips }
+import ./helpers { answer_to_2, crosses, cut, marks, message, open, pick_from_season, strips }
 
 with test_tabs
 
@@ -12,6 +12,36 @@ fn ribbons(tab: BrowserTab) -> List<Text> {
   shown = tab.texts(css(".field:nth-child(-n+3) small"))
   tab.click("Close")
   shown
+}
+
+// Saving and opening could both change and still agree, but players' saves are in this form.
+test "a save from the first version still opens" {
+  attempt = `{"edges":["north","west","west"],"pencil":[6,0,9,0],"ribbon":"silver"}`
+  tab = open("/?field=7", save: `{"attempts":{"7":` + attempt + `},"ribbons":{"1":"bronze"}}`)
+  expect strips(tab) == ["A1–G1", "A2–A4", "B2–B4"]
+  expect tab.texts(css(".smudge")) == ["B2: 6", "E2: ?", "C3: 9", "F3: ?"]
+  tab.click("Fields")
+  expect tab.texts(css(".won")) == ["bronze"]
+}
+
+test "a try from before dead ends opens with them marked, and two tabs share them" {
+  attempt = `{"edges":["south","east","west"],"pencil":[0],"ribbon":"gold"}`
+  first = open("/?field=4", save: `{"attempts":{"4":` + attempt + `},"ribbons":{}}`)
+  expect strips(first) == ["A4–D4", "D1–D3", "A1–A3"] and marks(first) == [1, 2, 3]
+
+  second = open("/?field=4")
+  second.click("Take back")
+  for tab in [first, second] {
+    for is_reloaded in [false, true] {
+      if is_reloaded { tab.reload() }
+      expect strips(tab).size == 2 and marks(tab) == [1, 2] and crosses(tab) == [:west]
+      expect message(tab)
+        == "Every edge here is refused or crossed out, so an earlier strip is wrong."
+    }
+  }
+
+  first.press("f")
+  for tab in [first, second] { expect strips(tab).is_empty() and crosses(tab) == [:south] }
 }
 
 test "a try that can't be read costs only itself, and the page says so" {
@@ -81,6 +111,19 @@ test "damage that comes while two tabs are playing costs neither its work" {
   other.reload()
   one.reload()
   expect strips(one) == ["A1–D1", "D2–D4"] and strips(other) == ["A4–D4"]
+}
+
+test "a save that's been edited to rule out the answer crosses out none of it" {
+  patches = `[[0,0,3,4],[1,0,3,4],[1,1,3,4],[1,1,2,4],[2,1,2,4],[0,0,4,4],[-9,0,99999999999,4],[7]]`
+  edited = `{"attempts":{"2":{"reached":` + patches + `,"hinted":` + patches + `}}}`
+  tab = open("/?field=2")
+  tab.store(:local, "progress", edited)
+  for edge in answer_to_2 {
+    expect crosses(tab).is_empty() and marks(tab).is_empty()
+    cut(tab, [edge])
+  }
+
+  expect tab.texts(css(".award")) == ["Gold, for never a wrong turn"]
 }
 
 test "a save that rules out the whole field doesn't blame an earlier strip" {

@@ -1,9 +1,19 @@
-// These tests play one field in several tabs, which share the browser's storage.
+// These tests play in several tabs, which share the browser's storage.
 import random { Rng }
 import test_tabs { BrowserTab, css }
-import ./helpers { answer_to_1, answer_to_2, crosses, cut, marks, message, open, strips }
+import ./helpers { answer_to_1, crosses, cut, message, open, strips }
 
 with test_tabs
+
+test "two tabs don't lose each other's fields" {
+  (one, other) = (open("/?field=1"), open("/?field=2"))
+  cut(one, [:north])
+  cut(other, [:south])
+  cut(one, [:east])
+  one.visit("/?field=2")
+  other.visit("/?field=1")
+  expect strips(one) == ["A4–D4"] and strips(other) == ["A1–D1", "D2–D4"]
+}
 
 test "a move in a tab that was left open doesn't undo the work in another" {
   (left_open, busy) = (open("/?field=1"), open("/?field=1"))
@@ -39,26 +49,6 @@ test "a move on another field leaves this tab's chosen smudge alone" {
   expect tab.texts(css(".smudge[aria-pressed=true]")) == ["F3: ?"]
 }
 
-test "a try from before dead ends opens with them marked, and two tabs share them" {
-  attempt = `{"edges":["south","east","west"],"pencil":[0],"ribbon":"gold"}`
-  first = open("/?field=4", save: `{"attempts":{"4":` + attempt + `},"ribbons":{}}`)
-  expect strips(first) == ["A4–D4", "D1–D3", "A1–A3"] and marks(first) == [1, 2, 3]
-
-  second = open("/?field=4")
-  second.click("Take back")
-  for tab in [first, second] {
-    for is_reloaded in [false, true] {
-      if is_reloaded { tab.reload() }
-      expect strips(tab).size == 2 and marks(tab) == [1, 2] and crosses(tab) == [:west]
-      expect message(tab)
-        == "Every edge here is refused or crossed out, so an earlier strip is wrong."
-    }
-  }
-
-  first.press("f")
-  for tab in [first, second] { expect strips(tab).is_empty() and crosses(tab) == [:south] }
-}
-
 test "a tab that missed a dead end doesn't save over it, though the strips are the same" {
   tab = open("/?field=2")
   cut(tab, [:south])
@@ -67,19 +57,6 @@ test "a tab that missed a dead end doesn't save over it, though the strips are t
   tab.store(:local, "progress", newer, is_heard: false)
   cut(tab, [:south])
   expect strips(tab).is_empty() and crosses(tab) == [:north]
-}
-
-test "a save that's been edited to rule out the answer crosses out none of it" {
-  patches = `[[0,0,3,4],[1,0,3,4],[1,1,3,4],[1,1,2,4],[2,1,2,4],[0,0,4,4],[-9,0,99999999999,4],[7]]`
-  edited = `{"attempts":{"2":{"reached":` + patches + `,"hinted":` + patches + `}}}`
-  tab = open("/?field=2")
-  tab.store(:local, "progress", edited)
-  for edge in answer_to_2 {
-    expect crosses(tab).is_empty() and marks(tab).is_empty()
-    cut(tab, [edge])
-  }
-
-  expect tab.texts(css(".award")) == ["Gold, for never a wrong turn"]
 }
 
 type Trouble = full | erased | unreadable | damaged
