@@ -1,3 +1,4 @@
+// These tests drag and tap on the picture. Swipes that may scroll the page are in scrolling.tests.
 import test_tabs { BrowserTab, css, wait }
 import ./helpers { color_at, cut, message, open, pixel_at, point_at, strips }
 

@@ -10,6 +10,8 @@ pub const answer_to_1: List<Edge> = [:north, :east, :west, :south, :south, :nort
 pub const answer_to_2: List<Edge> = [:south, :north, :west, :south, :north]
 pub const answer_to_4: List<Edge> = [:north, :east, :west, :south, :west, :west]
 
+pub const won_message = "The harvest is in, just ahead of the rain."
+
 // Opens the page with few frames a second, since painting them is most of what a test costs. Tabs
 // of one `browser` share its storage, and `save` is put there before the page loads.
 pub fn open(

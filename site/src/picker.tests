@@ -1,3 +1,4 @@
+// These tests press the buttons in Fields: the season, each size, and Field of the day.
 import clock { FakeClock }
 import test_tabs { BrowserTab, css }
 import time
@@ -15,6 +16,17 @@ test "the season's fields open as before, whether or not they need the storm" {
   expect tickets(tab) == "18 24 ? 10 5 ?"
   pick_from_season(tab, "Lark Rise")
   expect tickets(tab) == "32 ? 8 ? 11 7 ?"
+}
+
+test "a new field has the size that was asked for, and an address that brings it back" {
+  tab = open("/")
+  pick(tab, "New vast field")
+  (first, crop) = (tab.address(), tab.name_of(css("canvas")))
+  expect first.starts_with("/?field=vast-")
+  pick(tab, "New vast field")
+  expect tab.name_of(css("canvas")) != crop
+  tab.visit(first)
+  expect tab.name_of(css("canvas")) == crop
 }
 
 test "twenty new fields of a size all differ, keep its shape, and need the storm" {
@@ -35,6 +47,19 @@ test "twenty new fields of a size all differ, keep its shape, and need the storm
   }
 
   expect crops.size == 20
+}
+
+// A test's clock starts at 09:00 UTC on 2027-03-01.
+test "the day's field goes by the date" {
+  tab = open("/")
+  pick(tab, "Field of the day")
+  expect tab.is_visible("Field of the day, 2027-03-01")
+}
+
+test "the day's field goes by the player's own calendar" {
+  tab = open("/", time_zone: "Pacific/Honolulu")
+  pick(tab, "Field of the day")
+  expect tab.address() == "/?field=2027-02-28"
 }
 
 fn noon_on(day: Str) -> FakeClock {

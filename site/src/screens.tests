@@ -29,6 +29,14 @@ fn are_tags_apart(tab: BrowserTab, rows: F64) -> Bool {
   color.g > color.b + 20
 }
 
+test "the largest field fits a phone" {
+  tab = open("/?field=12")
+  tab.resize(390, 800)
+  wait(500ms)
+  expect not tab.overflows_horizontally(css("html"))
+  for box in tab.bounding_boxes(css(".edge")) { expect box.x >= 0.0 and box.x + box.width <= 390.0 }
+}
+
 test "a tablet shows the whole of the west edge's sum" {
   tab = open("/?field=7")
   cut(tab, [:north])

@@ -1,8 +1,18 @@
 // These tests read the picture back from the canvas's pixels.
-import test_tabs { BrowserTab, css, wait }
-import ./helpers { color_at, cut, open, painted_crop, pixel_at }
+import test_tabs { BrowserTab, css, open_tab, wait }
+import ./helpers { answer_to_1, color_at, cut, open, painted_crop, pixel_at }
 
 with test_tabs
+
+test "the first field is drawn in wheat, in a green meadow" {
+  tab = open_tab("/")
+  wait(100ms)
+  canvas = tab.bounding_box(css("canvas"))
+  wheat = tab.color_at(css("canvas"), canvas.width / 2.0, canvas.height / 2.0)
+  grass = tab.color_at(css("canvas"), canvas.width / 2.0, 4.0)
+  expect wheat.r > 190 and wheat.r > wheat.g and grass.g > grass.r
+  expect tab.is_visible("1. Home Paddock")
+}
 
 test "the picture loses the strips that are cut, and grows back those that are taken back" {
   tab = open("/")
@@ -28,6 +38,21 @@ test "wheat stands in front of the combine until it gets there" {
   cut(tab, [:north])
   wait(250ms)
   expect painted_crop(tab).starts_with(".") and painted_crop(tab).ends_with("# #### #### ####")
+}
+
+test "a solved field replays by itself, and again when asked" {
+  tab = open("/")
+  cut(tab, answer_to_1[..5])
+  wait(4s)
+  cut(tab, answer_to_1[5..])
+  wait(2s)
+  expect painted_crop(tab).ends_with("####")
+  wait(4s)
+  expect not painted_crop(tab).ends_with("####")
+  tab.click("Replay")
+  wait(250ms)
+  expect painted_crop(tab).ends_with("#### #### ####")
+  expect tab.texts(css("[aria-current=step] .turn")) == ["1"]
 }
 
 test "with reduced motion, a strip goes at once" {
