@@ -19,7 +19,7 @@ async function in_each_theme(tab, test) {
 }
 
 await run({
-  "a ticket can be read once it's cut, and once it's the current one": tab => in_each_theme(tab, async () => {
+  "with forced colors, a ticket can be read once it's cut, and once it's the current one": tab => in_each_theme(tab, async () => {
     await tab.open("5")
     await tab.cut("south")
     await expect_to_read(tab, ".drawn .load", ["32"])
@@ -31,14 +31,14 @@ await run({
     await expect_to_read(tab, "li:first-child .load, [aria-current] .load", ["30", "18"])
   }),
 
-  "a crossed edge's word and sum can be read": tab => in_each_theme(tab, async () => {
+  "with forced colors, a crossed edge's word and sum can be read": tab => in_each_theme(tab, async () => {
     await tab.open("5")
     await tab.cut("south", "north")
     await tab.press("Take back")
     await expect_to_read(tab, ".crossed :is(small, b)", ["north", "32"])
   }),
 
-  "so can the open field's button in Fields": tab => in_each_theme(tab, async () => {
+  "with forced colors, the open field's button in Fields can be read": tab => in_each_theme(tab, async () => {
     await tab.open("5")
     await tab.press("Fields")
     await expect_to_read(tab, ".field[aria-current] :is(b, small)", ["5. Lark Rise", "5 × 4"])

@@ -67,8 +67,8 @@ async function play(tab, theme, width) {
 }
 
 await run({
-  "every clue can be read in a dark theme": tab => play(tab, "dark", 1280),
-  "and in a light one": tab => play(tab, "light", 1280),
-  "and on a phone, in a dark theme": tab => play(tab, "dark", 390),
-  "and in a light one there": tab => play(tab, "light", 390),
+  "every clue can be read in a wide window, in a dark theme": tab => play(tab, "dark", 1280),
+  "every clue can be read in a wide window, in a light theme": tab => play(tab, "light", 1280),
+  "every clue can be read on a phone, in a dark theme": tab => play(tab, "dark", 390),
+  "every clue can be read on a phone, in a light theme": tab => play(tab, "light", 390),
 })

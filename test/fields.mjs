@@ -35,5 +35,5 @@ async function try_each_width(tab, touch) {
 
 await run({
   "every button in Fields is whole at any width, with touch": tab => try_each_width(tab, true),
-  "and with a mouse": tab => try_each_width(tab, false),
+  "every button in Fields is whole at any width, with a mouse": tab => try_each_width(tab, false),
 })

@@ -24,7 +24,7 @@ await run({
     }
   },
 
-  async "so does a tap beside that button's corner"(tab) {
+  async "a tap on a smudge beside the east button's corner chooses it, and cuts nothing"(tab) {
     await tab.resize(320, 568, { touch: true })
     await tab.open("12")
     const field = await tab.field(7)

@@ -59,7 +59,7 @@ test "a try that can't be read costs only itself, and the page says so" {
   expect ribbons(tab) == ["4 × 4", "gold", "gold"]
 }
 
-test "so does a ribbon, and nothing is said of the same save when it's sound" {
+test "a ribbon that can't be read costs only itself, and nothing is said if it's sound" {
   (ribbon, shown) = each(("gld", "4 × 4"), ("gold", "gold"))
   save = `{"attempts":{"1":{"edges":["north","east"]}},"ribbons":{"2":"?","3":"gold"}}`
   tab = open("/?field=1", save: save.replace("?", ribbon))
@@ -75,12 +75,12 @@ test "a save that's cut short is started afresh, which the page says until there
   expect strips(tab) == ["A1–D1"] and message(tab) == "Pass 2 brought in 24. Which edge was it?"
 }
 
-test "nothing is said where there's no save, or an empty one" {
+test "nothing is said of lost work where there's no save, or an empty one" {
   tab = open("/?field=1", save: each(none, some("\{}"), some(`{"attempts":null}`)))
   expect message(tab) == "Pass 1 brought in 18. Which edge was it?"
 }
 
-test "the loss is told at the bare address too, and beside a bad link" {
+test "lost work is told of at the bare address, and beside a bad link" {
   address = each("/", "/?field=nowhere")
   tab = open(address, save: `{"ribbons":{"1":"gold","2":"gld"}}`)
   expect tab.address() == "/?field=2" and is_loss_told(tab)

@@ -10,7 +10,7 @@ with test_tabs
 
 fn tickets(tab: BrowserTab) -> Text { tab.texts(css(".load")).join(" ") }
 
-test "the season's fields open as before, whether or not they need the storm" {
+test "the season's buttons open their own fields, whether or not they need the storm" {
   tab = open("/?field=2")
   pick_from_season(tab, "Home Paddock")
   expect tickets(tab) == "18 24 ? 10 5 ?"
@@ -83,7 +83,7 @@ test "a day whose field already needs the storm keeps it" with Clock = noon_on("
   expect tab.texts(css(".award")) == ["Gold, for never a wrong turn"]
 }
 
-test "two browsers get one field, and a second press keeps the strips"
+test "two browsers get one field of the day, and a second press keeps the strips"
     with Clock = noon_on("2027-01-19") {
   (tab, friend) = (open("/"), open("/", browser: "friend's"))
   pick(tab, "Field of the day")
@@ -97,7 +97,7 @@ test "two browsers get one field, and a second press keeps the strips"
     == "Not the east edge. The rain reaches column A after this pass, so all of it has to go now."
 }
 
-test "any other day gets a new field, and its old link keeps its puzzle and its strips"
+test "a day whose plain field doesn't need the storm gets another, and its old link still works"
     with Clock = noon_on("2027-01-11") {
   tab = open("/?field=2027-01-11")
   cut(tab, [:west, :west])

@@ -168,7 +168,7 @@ test "no window cuts off or covers the line under Further afield" {
   }
 }
 
-test "the four buttons under that line can be pressed, on a small phone and in a wide window" {
+test "the four buttons under Further afield can be pressed, on a small phone and in a wide window" {
   (width, height) = each((320, 568), (1280, 800))
   tab = open("/")
   resize(tab, width, height)

@@ -36,7 +36,7 @@ test "the range that a refusal gives is just the weights that are let by" {
     == "The {edge.name} edge weighs {fair[0]} to {fair[fair.size - 1]}, but ticket 1 says 40."
 }
 
-test "the other refusals name the column, or count the tickets" {
+test "a refusal for the rain names the column, and one for the wrong length counts the tickets" {
   storm = board_of(clues_of("123 456", [none, none, none], pace: 1), [:west])
   expect refusal_of(storm, :east)
     == "Not the east edge. The rain reaches column B after this pass, so all of it has to go now."

@@ -67,7 +67,7 @@ test linked {
 }
 
 // A change to a rare branch of the setter would spoil only some links, so this pins many.
-test "six hundred more links keep their puzzles, and no two share one" {
+test "six hundred links to plain fields keep their puzzles, and no two share one" {
   new_year = Date.parse("2027-01-01") else panic("that's a date")
   var keys = List<Text>()
   for day in 0..366 {

@@ -126,7 +126,7 @@ test "drawn play on the season's fields finds just the dead ends that a notebook
 }
 
 // Field 4568 has the most false trails of the first 8,000 vast ones.
-test "and so does drawn play on seeded fields" {
+test "drawn play on numbered fields finds just the dead ends that a notebook does" {
   set_time_limit(2m)
   play_in_both(Field.wild(Acreage.all[each(0..3)], Seed(each(0, 1, 2, 4568))), 3)
 }

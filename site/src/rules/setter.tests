@@ -99,7 +99,7 @@ fn count_fillings(clues: Clues, cells: [Cell], load: Int?) -> Int {
 
 fn answers_by_strips(clues: Clues) -> Int { count_by_strips(clues, clues.field.cells(), 0) }
 
-test "the two models count alike, however many weights are hidden" {
+test "the two brute-force models count alike, however many weights are hidden" {
   var clues = copy set_puzzle(small, each(0..10)).clues
   for turn in 0..clues.loads.size {
     expect answers_by_strips(clues) == answers_to(clues)
