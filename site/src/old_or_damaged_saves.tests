@@ -44,6 +44,18 @@ test "a try from before dead ends opens with them marked, and two tabs share the
   for tab in [first, second] { expect strips(tab).is_empty() and crosses(tab) == [:south] }
 }
 
+test "a later version's save opens, and nothing is said of the names that aren't known" {
+  save = `{"version":2,"attempts":{"1":{"edges":["north","east"],"time":41}},"ribbons":{}}`
+  tab = open("/?field=1", save: save)
+  expect strips(tab) == ["A1–D1", "D2–D4"]
+  expect message(tab) == "The rain reaches column A after this pass, so all of it has to go now."
+}
+
+test "a try opens as far as the rules allow, and nothing is said of a strip that they refuse" {
+  tab = open("/?field=1", save: `{"attempts":{"1":{"edges":["north","south","west"]}}}`)
+  expect strips(tab) == ["A1–D1"] and message(tab) == "Pass 2 brought in 24. Which edge was it?"
+}
+
 test "a try that can't be read costs only itself, and the page says so" {
   tries = `{"1":{"edges":["north","east"]},"2":{"edges":["south"],"ribbon":"gld"}}`
   tab = open("/?field=1", save: `{"attempts":` + tries + `,"ribbons":{"3":"gold"}}`)

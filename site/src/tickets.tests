@@ -84,3 +84,16 @@ test "passes are taken back singly, from a ticket, or all at once" {
   tab.click("Start over")
   expect strips(tab).is_empty() and tab.is_disabled("Take back")
 }
+
+test "Start over rubs out a digit in a cut strip, and keeps one that's still standing" {
+  tab = open("/?field=4")
+  tab.click("D2: ?")
+  tab.press("3")
+  cut(tab, [:north])
+  tab.click("Start over")
+  expect strips(tab).is_empty() and tab.texts(css(".smudge")) == ["D2: 3"]
+  cut(tab, [:north, :east])
+  expect message(tab) == "Strip 2 now adds up to 8, but its ticket says 14."
+  tab.click("Start over")
+  expect tab.texts(css(".smudge")) == ["D2: ?"]
+}

@@ -1,6 +1,8 @@
 // These tests finish fields, and read back the ribbons that they win.
-import test_tabs { css }
-import ./helpers { answer_to_1, answer_to_4, cut, message, open, point_at, won_message }
+import test_tabs { BrowserTab, css }
+import ./helpers {
+  answer_to_1, answer_to_2, answer_to_4, cut, message, open, point_at, won_message,
+}
 import ./rules/farm { Field }
 import ./words
 
@@ -74,4 +76,29 @@ test "a field that isn't finished has no ribbon, and a key can't undo one that i
   for key in ["z", "backspace", "1", "left"] { tab.press(key) }
   expect message(tab) == won_message
     and tab.texts(css(".award")) == ["Gold, for never a wrong turn"]
+}
+
+fn is_in_fields(tab: BrowserTab) -> Bool { tab.is_visible("Further afield") }
+
+test "Next field opens the first that's unsolved, or else Fields after one from further afield" {
+  tab = open("/?field=2")
+  cut(tab, answer_to_2)
+  tab.click("Next field")
+  expect tab.address() == "/?field=1" and tab.is_visible("1. Home Paddock")
+  expect not is_in_fields(tab)
+
+  tab.visit("/?field=small-0")
+  for _ in 0..8 { tab.click("Hint") }
+  tab.click("Next field")
+  expect is_in_fields(tab) and tab.address() == "/?field=small-0"
+}
+
+test "once the season is won, Next field opens Fields, and the bare address leads to field 1" {
+  golds = List.filled_by(11, index => "\"{index + 2}\":\"gold\"")
+  tab = open("/?field=1", save: `{"ribbons":{` + golds.join(",") + "}}")
+  cut(tab, answer_to_1)
+  tab.click("Next field")
+  expect is_in_fields(tab)
+  tab.visit("/")
+  expect tab.address() == "/?field=1" and message(tab) == won_message
 }
