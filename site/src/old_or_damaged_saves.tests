@@ -59,7 +59,8 @@ test "a try opens as far as the rules allow, and nothing is said of a strip that
 test "a try that can't be read costs only itself, and the page says so" {
   tries = `{"1":{"edges":["north","east"]},"2":{"edges":["south"],"ribbon":"gld"}}`
   tab = open("/?field=1", save: `{"attempts":` + tries + `,"ribbons":{"3":"gold"}}`)
-  expect strips(tab) == ["A1–D1", "D2–D4"] and is_loss_told(tab)
+  expect strips(tab) == ["A1–D1", "D2–D4"]
+  expect message(tab) == "Some saved work couldn't be read. The rest has been kept."
   expect ribbons(tab) == ["4 × 4", "4 × 4", "gold"]
   cut(tab, [:west])
   tab.reload()
@@ -81,7 +82,8 @@ test "a ribbon that can't be read costs only itself, and nothing is said if it's
 
 test "a save that's cut short is started afresh, which the page says until there's a new one" {
   tab = open("/?field=1", save: `{"attempts":{"1":{"edg`)
-  expect strips(tab).is_empty() and is_loss_told(tab)
+  expect strips(tab).is_empty()
+  expect message(tab) == "Your saved work couldn't be read, so every field starts afresh."
   cut(tab, [:north])
   tab.reload()
   expect strips(tab) == ["A1–D1"] and message(tab) == "Pass 2 brought in 24. Which edge was it?"

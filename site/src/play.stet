@@ -6,7 +6,7 @@ import ./rules/farm { Field, SeasonField }
 import ./rules/game { Game }
 import ./rules/grid { Yield }
 import ./rules/plot { Cell, Edge }
-import ./rules/progress { Attempt, Progress }
+import ./rules/progress { Attempt, Loss, Progress }
 import ./words
 
 live saved =
@@ -14,11 +14,11 @@ live saved =
 
 pub live ribbons = @saved.value.ribbons
 
-// What has to be said of the save, until a move replaces it with a sound one.
-live loss: Text? = if @saved.is_unreadable {
-  "Your saved work couldn't be read, so every field starts afresh."
+// What couldn't be read of the save, until a move replaces it with a sound one.
+live loss: Loss? = if @saved.is_unreadable {
+  :whole
 } else if @saved.value.is_damaged {
-  "Some saved work couldn't be read. The rest has been kept."
+  :part
 } else {
   none
 }
@@ -57,12 +57,7 @@ task follow_address {
   restart on @address_key
 
   if Field.from_key(@address_key) is some(named) {
-    open(named)
-    if @was_link_bad {
-      excuse = "That link names no field, so here is one from the season."
-      @remark = if @loss is some(loss) { "{excuse} {loss}" } else { excuse }
-    }
-
+    open(named, is_link_bad: @was_link_bad)
     @was_link_bad = false
   } else {
     // The address has to name the field, or a friend who's sent it would get their own next one.
@@ -71,11 +66,11 @@ task follow_address {
   }
 }
 
-fn open(wanted: Field) {
+fn open(wanted: Field, is_link_bad: Bool = false) {
   @field = wanted
   @seen = @saved.value.attempts.get(wanted.key()) else Attempt {}
   @game = Game(wanted.puzzle(), attempt: @seen)
-  @remark = @loss
+  @remark = words.on_opening(is_link_bad, @loss)
   choose_unsettled()
   playback.jump_to_end(@board)
 }
@@ -103,14 +98,14 @@ pub fn point_out(cell: Cell) {
     @chosen = cell
     @remark = none
   } else if @board.standing().has(cell) {
-    @remark = "To cut a strip, drag along an outer row or column of the wheat."
+    @remark = words.how_to_cut
   }
 }
 
 pub fn pencil(amount: Yield?) {
   if @is_solved or @board.clues.smudges().is_empty() { return }
   cell = @chosen else {
-    @remark = "Choose a smudge first."
+    @remark = words.no_smudge_chosen
     return
   }
 
@@ -157,6 +152,6 @@ fn settle(remark: Text? = none) {
   } else {
     // A tab that was frozen misses news, so this move was made on a board that's out of date.
     open(@field)
-    @remark = "This field has moved on in another tab, so here it is as it stands now."
+    @remark = words.move_dropped
   }
 }

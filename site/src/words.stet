@@ -1,12 +1,33 @@
-// What the page says about a board.
+// What the page says about a board, a move, a link or a save.
 import ./rules/board { Board }
 import ./rules/farm { SeasonField }
 import ./rules/grid { greatest_yield, least_yield }
 import ./rules/hints { Hint }
 import ./rules/plot { Cell, Edge, Plot }
-import ./rules/progress { Ribbon }
+import ./rules/progress { Loss, Ribbon }
 import ./rules/solver { Objection }
 import ./rules/trails { DeadEnds }
+
+pub const how_to_cut = "To cut a strip, drag along an outer row or column of the wheat."
+pub const no_smudge_chosen = "Choose a smudge first."
+pub const move_dropped = "This field has moved on in another tab, so here it is as it stands now."
+
+// What has to be said as a field opens, if anything.
+pub fn on_opening(is_link_bad: Bool, loss: Loss?) -> Text? {
+  var said = List<Text>()
+  if is_link_bad {
+    said.push("That link names no field, so here is one from the season.")
+  }
+
+  if loss is some(lost) { said.push(apology(lost)) }
+
+  if said.is_empty() { none } else { said.join(" ") }
+}
+
+table apology(loss: Loss) -> Str {
+  :whole => "Your saved work couldn't be read, so every field starts afresh."
+  :part  => "Some saved work couldn't be read. The rest has been kept."
+}
 
 pub fn column_name(column: Int) -> Text { "{Char(u8('A' + column))}" }
 

@@ -120,3 +120,11 @@ test "a save that lists every patch doesn't change the advice along the answer" 
     expect game.cut(pass.edge) is none
   }
 }
+
+test on_opening {
+  false, none   => none
+  false, :part  => "Some saved work couldn't be read. The rest has been kept."
+  false, :whole => "Your saved work couldn't be read, so every field starts afresh."
+  true, none    => "That link names no field, so here is one from the season."
+  true, :part   => "That link names no field, so here is one from the season. Some saved work couldn't be read. The rest has been kept."
+}

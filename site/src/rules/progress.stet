@@ -31,6 +31,9 @@ pub data Progress {
 
 pub Progress is Json { skip is_damaged }
 
+// How much of a save couldn't be read.
+pub type Loss = part | whole
+
 // Reads all that it can of a save, and returns none if that isn't even a JSON object.
 pub fn Progress.read(text: Str) -> Progress? {
   var found = json.try_decode<Progress>(text) else (try salvage(text))
