@@ -3,6 +3,7 @@ import ./desk { Desk, Tools }
 import ./help { Help }
 import ./picker { Picker }
 import ./play
+import ./save
 import ./stage { Stage }
 import ./tickets { Tickets }
 
@@ -11,7 +12,7 @@ var is_helping = false
 
 // After a field of the season comes the first one that's unsolved. Otherwise the player chooses.
 fn move_on() {
-  if play.field is :season(_) and play.first_unsolved is some(coming) {
+  if play.field is :season(_) and save.first_unsolved is some(coming) {
     picker.visit(:season(coming))
   } else {
     @is_picking = true

@@ -5,6 +5,7 @@ import router
 import widgets/dialog
 import ./play
 import ./rules/farm { Acreage, Field, SeasonField, Seed, seed_count }
+import ./save
 
 pub fn visit(field: Field) { router.push("?field={field.key()}") }
 
@@ -28,7 +29,7 @@ pub view Picker(on.close) {
           on.click={choose(:season(one))}
         >
           <b>{Field.season(one).title()}</b>
-          match play.ribbons.get(Field.season(one).key()) {
+          match save.ribbons.get(Field.season(one).key()) {
             some(won) => <small class="won {won.name}"><Icon name={icons.award}/>{won.name}</small>
             none => <small>"{one.columns} × {one.rows}"</small>
           }

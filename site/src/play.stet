@@ -1,35 +1,17 @@
 // The game that's being played.
 import router
-import storage
 import ./playback
 import ./rules/farm { Field, SeasonField }
 import ./rules/game { Game }
 import ./rules/grid { Yield }
 import ./rules/plot { Cell, Edge }
-import ./rules/progress { Attempt, Loss, Progress }
+import ./save
 import ./words
-
-live saved =
-  storage.slot("progress", Progress {}, from_text: Progress.read, on.outside_change: catch_up())
-
-pub live ribbons = @saved.value.ribbons
-
-// What couldn't be read of the save, until a move replaces it with a sound one.
-live loss: Loss? = if @saved.is_unreadable {
-  :whole
-} else if @saved.value.is_damaged {
-  :part
-} else {
-  none
-}
 
 live address_key = router.query("field") else ""
 
 pub var field = Field.season(:paddock)
 var game = Game(@field.puzzle())
-
-// What was saved for this field when this tab last opened it or moved.
-var seen = Attempt {}
 
 pub live board = @game.board
 pub live is_solved = @board.is_solved()
@@ -47,9 +29,6 @@ var remark: Text? = none
 
 pub live message = @remark else words.advice(@board, @dead_ends)
 
-pub live first_unsolved =
-  SeasonField.all.first_where(one => not @ribbons.has(Field.season(one).key()))
-
 // Whether the address is being changed because it had a key that names no field.
 var was_link_bad = false
 
@@ -62,22 +41,17 @@ task follow_address {
   } else {
     // The address has to name the field, or a friend who's sent it would get their own next one.
     @was_link_bad = not @address_key.is_empty()
-    router.replace("?field={Field.season(@first_unsolved else SeasonField.paddock).key()}")
+    router.replace("?field={Field.season(save.first_unsolved else SeasonField.paddock).key()}")
   }
 }
 
-fn open(wanted: Field, is_link_bad: Bool = false) {
+// Opens a field as it was last saved.
+pub fn open(wanted: Field, is_link_bad: Bool = false) {
   @field = wanted
-  @seen = @saved.value.attempts.get(wanted.key()) else Attempt {}
-  @game = Game(wanted.puzzle(), attempt: @seen)
-  @remark = words.on_opening(is_link_bad, @loss)
+  @game = Game(wanted.puzzle(), attempt: save.load(wanted))
+  @remark = words.on_opening(is_link_bad, save.loss)
   choose_unsettled()
   playback.jump_to_end(@board)
-}
-
-// Follows the moves that another tab has made on this field.
-fn catch_up() {
-  if @saved.value.has_moved_on(@field.key(), @seen) { open(@field) }
 }
 
 pub fn cut(edge: Edge) {
@@ -86,7 +60,7 @@ pub fn cut(edge: Edge) {
     some(objection) => @remark = words.refusal(@board, edge, objection)
     none => {
       choose_unsettled()
-      settle()
+      finish_move()
     }
   }
 }
@@ -110,14 +84,14 @@ pub fn pencil(amount: Yield?) {
   }
 
   @game.pencil(cell, amount)
-  settle()
+  finish_move()
 }
 
 // Takes back every pass after the first `count`.
 pub fn rewind(count: Int) {
   if not @game.rewind(count) { return }
   choose_unsettled()
-  settle()
+  finish_move()
 }
 
 pub fn take_back() { rewind(@board.passes.size - 1) }
@@ -128,29 +102,26 @@ pub fn back_to_fork() {
 
 pub fn play_again() {
   @game.play_again()
-  settle()
+  finish_move()
 }
 
 pub fn take_hint() {
   before = copy @board
   hint = @game.take_hint() else return
   if hint is :pencil(cell, _) { @chosen = cell } else { choose_unsettled() }
-  settle(remark: if @is_solved { none } else { words.hint_given(before, hint) })
+  finish_move(remark: if @is_solved { none } else { words.hint_given(before, hint) })
 }
 
 fn choose_unsettled() { @chosen = @board.unsettled_smudges().last() }
 
-// Brings everything else into line with a board that has changed.
-fn settle(remark: Text? = none) {
+// Shows and saves the move that's just been made. But a tab that was frozen misses news, and if
+// another has played this field meanwhile, the move is thrown away and the saved try is opened.
+fn finish_move(remark: Text? = none) {
   @remark = remark
   if @is_solved { @chosen = none }
   playback.follow(@board)
 
-  (key, before, attempt, is_won) = (@field.key(), copy @seen, @game.attempt(), @is_solved)
-  if @saved.change(it => it.record(key, before, attempt, is_won)) {
-    @seen = attempt
-  } else {
-    // A tab that was frozen misses news, so this move was made on a board that's out of date.
+  if not save.record(@field, @game.attempt(), @is_solved) {
     open(@field)
     @remark = words.move_dropped
   }
