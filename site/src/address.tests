@@ -1,6 +1,6 @@
 // These tests follow links, good and bad, and see which field opens.
 import test_tabs { css }
-import ./helpers { answer_to_1, cut, message, open, pick, won_message }
+import ./helpers { answer_to_1, cut, message, open, pick, pick_from_season, won_message }
 
 with test_tabs
 
@@ -17,6 +17,15 @@ test "a bad link is explained, but not on the next field that's opened" {
   expect message(tab) == "That link names no field, so here is one from the season."
   pick(tab, "Field of the day")
   expect message(tab) == "Pass 1 brought in 19. Which edge was it?"
+}
+
+test "Back and Forward return to the field that stood in for a link, and don't explain it again" {
+  tab = open(each("/", "/?field=nowhere"))
+  pick_from_season(tab, "Puddle Lane")
+  tab.back()
+  expect tab.address() == "/?field=1" and message(tab) == "Pass 1 brought in 18. Which edge was it?"
+  tab.forward()
+  expect tab.is_visible("2. Puddle Lane")
 }
 
 test "a field that was reached by a bad link is still there after it's won and reloaded" {

@@ -1,4 +1,5 @@
 import icons { Icon }
+import ./address
 import ./desk { Desk, Tools }
 import ./help { Help }
 import ./picker { Picker }
@@ -13,7 +14,7 @@ var is_helping = false
 // After a field of the season comes the first one that's unsolved. Otherwise the player chooses.
 fn move_on() {
   if play.field is :season(_) and save.first_unsolved is some(coming) {
-    picker.visit(:season(coming))
+    address.visit(:season(coming))
   } else {
     @is_picking = true
   }

@@ -1,17 +1,15 @@
 // The dialog in which a field is chosen.
 import icons { Icon }
 import locale
-import router
 import widgets/dialog
+import ./address
 import ./play
 import ./rules/farm { Acreage, Field, SeasonField, Seed, seed_count }
 import ./save
 
-pub fn visit(field: Field) { router.push("?field={field.key()}") }
-
 pub view Picker(on.close) {
   fn choose(field: Field) {
-    visit(field)
+    address.visit(field)
     on.close()
   }
 

@@ -1,14 +1,11 @@
-// The game that's being played.
-import router
+// The game that's being played, and the moves that a player can make in it.
 import ./playback
-import ./rules/farm { Field, SeasonField }
+import ./rules/farm { Field }
 import ./rules/game { Game }
 import ./rules/grid { Yield }
 import ./rules/plot { Cell, Edge }
 import ./save
 import ./words
-
-live address_key = router.query("field") else ""
 
 pub var field = Field.season(:paddock)
 var game = Game(@field.puzzle())
@@ -28,22 +25,6 @@ pub var chosen: Cell? = none
 var remark: Text? = none
 
 pub live message = @remark else words.advice(@board, @dead_ends)
-
-// Whether the address is being changed because it had a key that names no field.
-var was_link_bad = false
-
-task follow_address {
-  restart on @address_key
-
-  if Field.from_key(@address_key) is some(named) {
-    open(named, is_link_bad: @was_link_bad)
-    @was_link_bad = false
-  } else {
-    // The address has to name the field, or a friend who's sent it would get their own next one.
-    @was_link_bad = not @address_key.is_empty()
-    router.replace("?field={Field.season(save.first_unsolved else SeasonField.paddock).key()}")
-  }
-}
 
 // Opens a field as it was last saved.
 pub fn open(wanted: Field, is_link_bad: Bool = false) {
