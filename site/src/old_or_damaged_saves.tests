@@ -127,6 +127,16 @@ test "damage that comes while two tabs are playing costs neither its work" {
   expect strips(one) == ["A1–D1", "D2–D4"] and strips(other) == ["A4–D4"]
 }
 
+test "a move that's dropped writes nothing, so the damage is still told of" {
+  tab = open("/?field=1")
+  newer = `{"attempts":{"1":{"edges":["north","east"]}},"ribbons":{"3":"gld"}}`
+  tab.store(:local, "progress", newer, is_heard: false)
+  cut(tab, [:north])
+  expect strips(tab).size == 2 and tab.stored(:local, "progress") == newer
+  pick_from_season(tab, "Puddle Lane")
+  expect is_loss_told(tab)
+}
+
 test "a save that's been edited to rule out the answer crosses out none of it" {
   patches = `[[0,0,3,4],[1,0,3,4],[1,1,3,4],[1,1,2,4],[2,1,2,4],[0,0,4,4],[-9,0,99999999999,4],[7]]`
   edited = `{"attempts":{"2":{"reached":` + patches + `,"hinted":` + patches + `}}}`

@@ -3,8 +3,9 @@ import ./rules/board { Board }
 import ./rules/farm { SeasonField }
 import ./rules/grid { greatest_yield, least_yield }
 import ./rules/hints { Hint }
+import ./rules/mending { Loss }
 import ./rules/plot { Cell, Edge, Plot }
-import ./rules/progress { Loss, Ribbon }
+import ./rules/progress { Ribbon }
 import ./rules/solver { Objection }
 import ./rules/trails { DeadEnds }
 

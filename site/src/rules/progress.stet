@@ -22,62 +22,9 @@ pub data Attempt {
 
 pub Attempt is Json
 
-// Both maps go by a field's key. `is_damaged` says that part of the saved text couldn't be read.
-pub data Progress {
-  attempts: Map<Text, Attempt> = Map(),
-  ribbons: Map<Text, Ribbon> = Map(),
-  is_damaged: Bool = false,
-}
-
-pub Progress is Json { skip is_damaged }
-
-// How much of a save couldn't be read.
-pub type Loss = part | whole
-
-// Reads all that it can of a save, and returns none if that isn't even a JSON object.
-pub fn Progress.read(text: Str) -> Progress? {
-  var found = json.try_decode<Progress>(text) else (try salvage(text))
-  for _, edit attempt in found.attempts {
-    if attempt.drop_misspellings() { found.is_damaged = true }
-  }
-
-  found
-}
-
-// Reads each entry by itself, so that a damaged one costs no other.
-fn salvage(text: Str) -> Progress? {
-  options = json.Options { allow_duplicates: true, keep_deeper_raw: true }
-  save = json.parse_with(text, options) catch _ { return none }
-  if save.root().value() is not :object(_) { return none }
-
-  Progress {
-    attempts: readable_entries<Attempt>(save.at("attempts")),
-    ribbons: readable_entries<Ribbon>(save.at("ribbons")),
-    is_damaged: true,
-  }
-}
-
-fn readable_entries<T: Json + Owned>(part: json.Node) -> Map<Text, T> {
-  var found = Map<Text, T>()
-  entries = part.entries() catch _ { return found }
-  for entry in entries {
-    found[entry.name] = json.try_decode<T>(entry.value.json()) else continue
-  }
-
-  found
-}
-
-// Drops the strips from the first that names no edge, and any digit that's no yield, as `resume`
-// would. Returns whether there were any.
-fn Attempt.drop_misspellings(edit self) -> Bool {
-  before = copy self
-  if @edges.find_where(name => Edge.from_name(name) is none) is some(turn) { @edges.truncate(turn) }
-  for edit amount in @pencil {
-    if Yield.of(amount) is none { amount = 0 }
-  }
-
-  self != before
-}
+// Both maps go by a field's key.
+pub data Progress { attempts: Map<Text, Attempt> = Map(), ribbons: Map<Text, Ribbon> = Map() }
+pub Progress is Json
 
 pub fn Attempt.of(board: Board, ribbon: Ribbon, trails: Trails = Trails {}) -> Attempt {
   claim result.ribbon == ribbon and result.has_strips_of(board) and result.has_digits_of(board)
@@ -189,8 +136,6 @@ pub fn Progress.record(
 
   if @has_moved_on(key, seen) { return false }
 
-  // Only what could be read is written back.
-  @is_damaged = false
   @attempts[key] = attempt
   best = @ribbons.get(key) else Ribbon.bronze
   if is_solved and Int(attempt.ribbon) >= Int(best) { @ribbons[key] = attempt.ribbon }
