@@ -4,6 +4,7 @@ import ./board { Board }
 import ./clues { Answer }
 import ./grid { Yield }
 import ./hints { Hint }
+import ./mending
 import ./plot { Cell, Edge, Plot }
 import ./progress { Attempt, Ribbon }
 import ./puzzle { Puzzle }
@@ -56,10 +57,8 @@ pub fn Game.new(take puzzle: Puzzle, attempt: Attempt = Attempt {}) -> Game {
 
   claim every patch in result.trails.hinted { attempt.trails().hinted.has(patch) }
 
-  board = attempt.resume(puzzle.clues)
-  var trails = attempt.trails()
-  route = [puzzle.clues.field] + puzzle.answer.passes.map(pass => pass.rest())
-  trails.mend(board.passes.map(pass => pass.rest()), route)
+  board = mending.resume(attempt, puzzle.clues)
+  trails = mending.resume_trails(attempt, board.passes, puzzle)
 
   Game { board, ribbon: attempt.ribbon, trails, puzzle }
 }

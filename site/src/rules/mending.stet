@@ -1,8 +1,14 @@
-// Makes the most of a save that may be old, damaged or edited.
+// Makes the most of a save that may be old, damaged or edited. `Reading.of` drops what can't be
+// read, which the player is told of. As a field opens, `resume` and `resume_trails` drop whatever
+// its puzzle rules out, and nothing is said of that.
 import json { Json }
+import ./board { Board }
+import ./clues { Clues }
 import ./grid { Yield }
-import ./plot { Edge }
+import ./plot { Edge, Pass, Plot }
 import ./progress { Attempt, Progress, Ribbon }
+import ./puzzle { Puzzle }
+import ./trails { Trails }
 
 // How much of a save couldn't be read.
 pub type Loss = part | whole
@@ -52,17 +58,93 @@ fn readable_entries<T: Json + Owned>(part: json.Node) -> Map<Text, T> {
   found
 }
 
-// Drops the strips from the first that names no edge, and any digit that's no yield, as `resume`
-// would. Returns whether there were any.
+// The edges of a try's strips, up to the first name that's no edge.
+fn edges_of(attempt: Attempt) -> List<Edge> {
+  var edges = List<Edge>()
+  for name in attempt.edges { edges.push(Edge.from_name(name) else break) }
+
+  edges
+}
+
+// The digit on each smudge, which is blank if the number that's saved is no yield.
+fn digits_of(attempt: Attempt) -> List<Yield?> { attempt.pencil.map(amount => Yield.of(amount)) }
+
+// Leaves a try with just the edges and digits that can be read. Returns whether it had others.
 fn drop_misspellings(edit attempt: Attempt) -> Bool {
-  before = copy attempt
-  if attempt.edges.find_where(name => Edge.from_name(name) is none) is some(turn) {
-    attempt.edges.truncate(turn)
+  (strips, pencil) = (edges_of(attempt).size, digits_of(attempt).map(digit => Int(digit else 0)))
+  if strips == attempt.edges.size and pencil == attempt.pencil { return false }
+  attempt.edges.truncate(strips)
+  attempt.pencil = pencil
+
+  true
+}
+
+// Plays a saved try through the rules, as far as they allow.
+pub fn resume(attempt: Attempt, clues: Clues) -> Board {
+  claim identical(result.clues, clues)
+
+  // The strips of any board that could have been saved like this all come back.
+  claim every saved: Board {
+    if identical(saved.clues, clues) and attempt.has_strips_of(saved) {
+      result.passes == saved.passes
+    }
   }
 
-  for edit amount in attempt.pencil {
-    if Yield.of(amount) is none { amount = 0 }
+  claim every index, cell in clues.smudges() { result.yields.at(cell) == attempt.digit(index) }
+
+  var resumed = Board(clues)
+  for turn, edge in edges_of(attempt) {
+    invariant identical(resumed.clues, clues) and identical(resumed.yields, clues.printed)
+    invariant every saved: Board {
+      if identical(saved.clues, clues) and attempt.has_strips_of(saved) {
+        resumed.passes == saved.passes[..turn]
+      }
+    }
+
+    if resumed.is_cleared() { break }
+    if resumed.cut(edge) is not none { break }
   }
 
-  attempt != before
+  spec cut = resumed.passes
+  (smudges, digits) = (clues.smudges(), digits_of(attempt))
+  for index, cell in smudges {
+    invariant identical(resumed.clues, clues) and resumed.passes == cut
+    invariant every at, smudge in smudges {
+      resumed.yields.at(smudge) == if at < index { attempt.digit(at) } else { none }
+    }
+
+    if digits.get(index) is some(digit) { resumed.pencil(cell, digit) }
+  }
+
+  resumed
+}
+
+// The trails of a saved try, whose strips have come back as `passes`.
+pub fn resume_trails(attempt: Attempt, passes: [Pass], puzzle: Puzzle) -> Trails {
+  // No strip leaves the whole field, but the way to the answer begins there. If a save could rule
+  // it out, the page would blame an earlier strip before any was cut.
+  route = [puzzle.clues.field] + puzzle.answer.passes.map(pass => pass.rest())
+
+  var trails = attempt.trails()
+  mend(edit trails, passes.map(pass => pass.rest()), route)
+  trails
+}
+
+// Makes saved trails agree with the patches along the saved strips, and on the route to the answer.
+// An older save lists none, and an edited one could rule out a patch that no hint would.
+fn mend(edit trails: Trails, present: [Plot], route: [Plot]) {
+  claim every patch: Plot {
+    trails.reached.has(patch) == (old trails.reached.has(patch) or present.has(patch))
+  }
+
+  claim trails.hinted
+    == (old trails.hinted).filter(patch => not present.has(patch) and not route.has(patch))
+
+  // What a game saved comes back as it was.
+  spec is_whole = every patch in present { (old trails.reached).has(patch) }
+  claim if is_whole { trails.reached == old trails.reached }
+
+  for left in present { trails.reach(left) }
+
+  trails.hinted.retain(patch => not present.has(patch) and not route.has(patch))
 }

@@ -1,3 +1,5 @@
+import ./samples { clues_of, sample_clues }
+
 // A try as the page would save it.
 data Try { edges: List<Edge>, digits: List<Yield?>, ribbon: Ribbon, reached: List<List<Int>> }
 
@@ -94,4 +96,16 @@ test "a misspelled edge or digit counts as damage, and the rest of its try is ke
 
 test "text that isn't a JSON object can't be read at all" {
   expect Reading.of(each("", "null", "[]", "7", `{"attempts":{"1":{"edg`)) is none
+}
+
+test "a damaged save is kept only as far as it follows the rules" {
+  saved = Attempt { edges: ["east", each("up", "north"), "west"], pencil: [each(-1, 10), 4] }
+  resumed = resume(saved, sample_clues())
+  expect Attempt.of(resumed, :gold) == Attempt { edges: ["east"], pencil: [0] }
+}
+
+test "a save with strips to spare, or too few digits, gives what it has" {
+  saved = Attempt { edges: ["west", "west", "west", "west"], pencil: [7] }
+  resumed = resume(saved, clues_of("1?3 ?56", [none, none, none]))
+  expect Attempt.of(resumed, :gold) == Attempt { edges: ["west", "west", "west"], pencil: [7, 0] }
 }

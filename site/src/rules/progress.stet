@@ -1,11 +1,11 @@
 // How well a field has gone, and the form in which that's saved.
 import json { Json }
 import ./board { Board }
-import ./clues { Clues }
 import ./grid { Yield }
-import ./plot { Edge, Plot }
+import ./plot { Plot }
 import ./trails { Trails }
 
+// These go from worst to best, and `Progress.record` compares them by that order.
 pub type Ribbon = bronze | silver | gold
 pub Ribbon is Json
 
@@ -51,45 +51,6 @@ fn sides_of(patch: Plot) -> List<Int> { [patch.top, patch.left, patch.bottom, pa
 fn patch_of(sides: List<Int>) -> Plot? {
   [top, left, bottom, right] = sides else return none
   Plot { top, left, bottom, right }
-}
-
-// Saved text may have been edited, so it's played through the rules as far as they allow.
-pub fn Attempt.resume(self, clues: Clues) -> Board {
-  claim identical(result.clues, clues)
-
-  // The strips of any board that could have been saved like this all come back.
-  claim every saved: Board {
-    if identical(saved.clues, clues) and @has_strips_of(saved) { result.passes == saved.passes }
-  }
-
-  claim every index, cell in clues.smudges() { result.yields.at(cell) == @digit(index) }
-
-  var resumed = Board(clues)
-  for turn, name in @edges {
-    invariant identical(resumed.clues, clues) and identical(resumed.yields, clues.printed)
-    invariant every saved: Board {
-      if identical(saved.clues, clues) and @has_strips_of(saved) {
-        resumed.passes == saved.passes[..turn]
-      }
-    }
-
-    edge = Edge.from_name(name) else break
-    if resumed.is_cleared() { break }
-    if resumed.cut(edge) is not none { break }
-  }
-
-  spec cut = resumed.passes
-  smudges = clues.smudges()
-  for index, cell in smudges {
-    invariant identical(resumed.clues, clues) and resumed.passes == cut
-    invariant every at, smudge in smudges {
-      resumed.yields.at(smudge) == if at < index { @digit(at) } else { none }
-    }
-
-    if @pencil.get(index) is some(amount) { resumed.pencil(cell, Yield.of(amount)) }
-  }
-
-  resumed
 }
 
 pub spec fn Attempt.has_strips_of(self, board: Board) -> Bool {

@@ -15,24 +15,6 @@ pub fn Trails.reach(edit self, patch: Plot) {
   if not @reached.has(patch) { @reached.push(patch) }
 }
 
-// Makes saved trails agree with the patches along the saved strips, and along the answer. An older
-// save lists none, and an edited one could rule out a patch that no hint would.
-pub fn Trails.mend(edit self, present: [Plot], answer: [Plot]) {
-  claim every patch: Plot {
-    @reached.has(patch) == (old @reached.has(patch) or present.has(patch))
-  }
-
-  claim @hinted == (old @hinted).filter(patch => not present.has(patch) and not answer.has(patch))
-
-  // What a game saved comes back as it was.
-  spec is_whole = every patch in present { (old @reached).has(patch) }
-  claim if is_whole { @reached == old @reached }
-
-  for left in present { @reach(left) }
-
-  @hinted.retain(patch => not present.has(patch) and not answer.has(patch))
-}
-
 // How many passes it takes to leave this patch, since each takes off one row or one column. A bare
 // field is no patch, and nor is a plot from an edited save that lies outside the field.
 fn passes_to(field: Plot, patch: Plot) -> Int? {
