@@ -14,9 +14,6 @@ const greatest_pixel_ratio = 2.0
 // A hidden tab gets no frames, and shouldn't skip ahead when it's shown again.
 const longest_frame_ms = 250.0
 
-// A browser still calls it a tap if a finger has moved by less than this.
-const finger_slip_pixels = 16.0
-
 var size = (800.0, 600.0)
 live fit = Layout(play.board.clues.field, @size.0, @size.1)
 
@@ -57,42 +54,17 @@ fn match_screen(canvas: HTMLCanvasElement) -> F64 {
   ratio
 }
 
-fn take_touches(canvas: HTMLCanvasElement) {
-  // A browser gives a wide finger's tap to a button nearby, unless what's under it takes clicks.
-  canvas.on_click(_ => {})
-  canvas.on_touchmove(event => draw_or_scroll(event))
-}
-
-// A finger either draws a line and holds the page still, or loses its line and moves the page.
-fn draw_or_scroll(event: TouchEvent) {
-  line = gesture.line else return
-  is_page_tall = document.document_element.scroll_height > document.document_element.client_height
-  is_scrolling = is_page_tall and line.is_swipe(play.board.clues.field)
-
-  // The browser doesn't let a finger hold a page that's still gliding from the last swipe.
-  if is_scrolling or event.touches.size > 1 or not event.cancelable {
-    gesture.cancel()
-  } else {
-    event.prevent_default()
-  }
-}
-
-fn press(event: PointerEvent) {
-  slip = if event.touch { finger_slip_pixels / @fit.scale } else { 0.0 }
-  gesture.press(event.id, @fit.to_scene(event.x, event.y), slip)
-}
-
 pub view Stage() {
   <div class="stage">
     <canvas
       role="img"
       aria-label={words.standing_crop(play.board)}
       on.mount={
-        take_touches(element)
+        gesture.take_touches(element)
         await animate(element)
       }
-      on.pointerdown={if event.button == 0 { press(event) }}
-      on.pointermove={gesture.move(event.id, @fit.to_scene(event.x, event.y))}
+      on.pointerdown={gesture.press(event, @fit)}
+      on.pointermove={gesture.move(event, @fit)}
       on.pointerup={gesture.release()}
       on.pointercancel={gesture.cancel()}
     ></canvas>

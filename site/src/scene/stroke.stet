@@ -1,4 +1,4 @@
-// Reads a line that the player draws over the field as one of its edges.
+// Measures a line that the player draws over the field. gesture.stet says what each kind does.
 import ../rules/plot { Cell, Edge, Plot }
 import ./layout { Area, Point, tile }
 
