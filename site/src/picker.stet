@@ -4,7 +4,7 @@ import locale
 import widgets/dialog
 import ./address
 import ./play
-import ./rules/farm { Acreage, Field, SeasonField, Seed, seed_count }
+import ./rules/farm { Acreage, Field, Place, SeasonField, fields_in_series }
 import ./save
 
 pub view Picker(on.close) {
@@ -39,7 +39,7 @@ pub view Picker(on.close) {
     <div class="fields pairs">
       <button on.click={choose_today()}>"Field of the day"</button>
       for acreage in Acreage.all {
-        <button on.click={choose(Field.drawn(acreage, Seed(Random.below(seed_count))))}>
+        <button on.click={choose(Field.of_size(acreage, Place(Random.below(fields_in_series))))}>
           "New {acreage.name} field"
         </button>
       }

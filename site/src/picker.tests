@@ -18,7 +18,7 @@ test "the season's buttons open their own fields, whether or not they need the s
   expect tickets(tab) == "32 ? 8 ? 11 7 ?"
 }
 
-test "a new field has the size that was asked for, and an address that brings it back" {
+test "a numbered field has the size that was asked for, and an address that brings it back" {
   tab = open("/")
   pick(tab, "New vast field")
   (first, crop) = (tab.address(), tab.name_of(css("canvas")))
@@ -29,7 +29,7 @@ test "a new field has the size that was asked for, and an address that brings it
   expect tab.name_of(css("canvas")) == crop
 }
 
-test "twenty new fields of a size all differ, keep its shape, and need the storm" {
+test "twenty fields from a size's button all differ, keep its shape, and need the storm" {
   set_time_limit(2m)
   (size, shape) = each(("small", (4, 5, 2, 3)), ("broad", (5, 6, 4, 3)), ("vast", (7, 7, 6, 4)))
   tab = open("/")

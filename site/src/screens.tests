@@ -56,7 +56,7 @@ test "on a phone that's held sideways, the keypad stays on its panel" {
   expect holds_all(tab, ".desk", ".keypad")
 }
 
-// The two seeded fields have three and four smudges down one side, which makes for long sums.
+// The two numbered fields have three and four smudges down one side, which makes for long sums.
 test "no window cuts off a clue or a control, or puts one over another" {
   set_time_limit(2m)
   (key, rows) = each(("7", 4.0), ("vast-6164", 7.0), ("vast-5528", 7.0))

@@ -1,19 +1,23 @@
-// The fields that can be played: a season of twelve, one for each day, and any number by seed.
+// The fields that can be played: a season of twelve, one for each day, and numbered ones in three
+// sizes.
 import time { Date }
 import ./puzzle { Puzzle }
 import ./setter { Recipe }
 
 pub type Acreage = small | broad | vast
 
-pub fn Acreage.recipe(self) -> Recipe {
-  match self {
+// A stormy field always needs the storm, and a plain one may or may not.
+pub type Series = plain | stormy
+
+fn Acreage.recipe(self, series: Series) -> Recipe {
+  sized = match self {
     :small => Recipe { rows: 4, columns: 5, pace: 3, smudges: 2, sowings: 4, drafts: 2 }
     :broad => Recipe { rows: 5, columns: 6, pace: 3, smudges: 4, sowings: 8, drafts: 3 }
     :vast => Recipe { rows: 7, columns: 7, pace: 4, smudges: 6, sowings: 10, drafts: 3 }
   }
-}
 
-fn Acreage.stormy_recipe(self) -> Recipe { Recipe { ..@recipe(), must_need_storm: true } }
+  Recipe { ..sized, must_need_storm: series == :stormy }
+}
 
 // The seeds were picked by hand. The first four fields teach one thing each, and after those the
 // false trails grow.
@@ -33,22 +37,23 @@ pub table SeasonField | title: Str | rows: Int | columns: Int | pace: Int | smud
   sheaf   | "The Last Sheaf" | 7 | 7 | 4 | 7 | 12 | 0
 }
 
-pub const seed_count = 100_000
+// Outside the season, the setter's seeds fall in three ranges. A numbered field's seed is its
+// number. A day has the same seed in both series, and one outside these years strays into the next
+// range.
+const first_plain_seed = 0         // Numbered fields that only older links give.
+const first_daily_seed = 100_000   // The days from 1970 to 2243.
+const first_stormy_seed = 200_000  // Numbered fields that the buttons give.
 
-pub type Seed = Int where 0 <= it < seed_count
+pub const fields_in_series = 100_000
 
-// The seeds between Seed's and these are those of the days from 1970 to 2243.
-const first_stormy_seed = 200_000
+// A numbered field's place in its series, counting from 0.
+pub type Place = Int where 0 <= it < fields_in_series
 
-pub type StormySeed = Int where first_stormy_seed <= it < first_stormy_seed + seed_count
+fn Series.number_at(self, place: Place) -> Int {
+  place + if self == :stormy { first_stormy_seed } else { first_plain_seed }
+}
 
-// A stormy field always needs the storm. No button gives a plain wild one, but older links do.
-pub type Field =
-  | season(SeasonField)
-  | daily(Date)
-  | stormy_daily(Date)
-  | wild(Acreage, Seed)
-  | stormy_wild(Acreage, StormySeed)
+pub type Field = season(SeasonField) | daily(Date, Series) | numbered(Acreage, Series, Place)
 
 pub fn SeasonField.number(self) -> Int { Int(self) + 1 }
 
@@ -60,32 +65,31 @@ spec fn Field.needs_storm(self) -> Bool {
 // A day keeps its plain field if that needs the storm.
 pub fn Field.of_the_day(day: Date) -> Field {
   claim result.needs_storm()
-  claim result == Field.daily(day) or result == Field.stormy_daily(day)
-  claim if Field.daily(day).needs_storm() { result == Field.daily(day) }
+  claim result == Field.daily(day, :plain) or result == Field.daily(day, :stormy)
+  claim if Field.daily(day, :plain).needs_storm() { result == Field.daily(day, :plain) }
 
-  if Field.daily(day).puzzle().needs_storm() { :daily(day) } else { :stormy_daily(day) }
+  plain = Field.daily(day, :plain)
+  if plain.puzzle().needs_storm() { plain } else { :daily(day, :stormy) }
 }
 
-// The new field of this size that a random draw gives.
-pub fn Field.drawn(acreage: Acreage, draw: Seed) -> Field {
+// The numbered field that a size's button gives, for a place that's been picked at random.
+pub fn Field.of_size(acreage: Acreage, place: Place) -> Field {
   claim result.needs_storm()
 
-  :stormy_wild(acreage, first_stormy_seed + draw)
+  :numbered(acreage, :stormy, place)
 }
 
 pub fn Field.puzzle(self) -> Puzzle {
-  claim if self is :stormy_daily(_) | :stormy_wild(_, _) { result.needs_storm() }
+  claim if self is :daily(_, :stormy) | :numbered(_, :stormy, _) { result.needs_storm() }
 
-  match self {
-    :season(field) => setter.set_puzzle(field.recipe(), field.seed)
-    :daily(day) => setter.set_puzzle(Acreage.broad.recipe(), seed_of(day))
-    :stormy_daily(day) => setter.set_puzzle(Acreage.broad.stormy_recipe(), seed_of(day))
-    :wild(acreage, seed) => setter.set_puzzle(acreage.recipe(), seed)
-    :stormy_wild(acreage, seed) => setter.set_puzzle(acreage.stormy_recipe(), seed)
+  (recipe, seed) = match self {
+    :season(field) => (field.recipe(), field.seed)
+    :daily(day, series) => (Acreage.broad.recipe(series), first_daily_seed + day.day_number())
+    :numbered(acreage, series, place) => (acreage.recipe(series), series.number_at(place))
   }
-}
 
-fn seed_of(day: Date) -> Int { seed_count + day.day_number() }
+  setter.set_puzzle(recipe, seed)
+}
 
 fn SeasonField.recipe(self) -> Recipe {
   Recipe {
@@ -101,9 +105,8 @@ fn SeasonField.recipe(self) -> Recipe {
 pub fn Field.title(self) -> Text {
   match self {
     :season(field) => "{field.number()}. {field.title}"
-    :daily(day) | :stormy_daily(day) => "Field of the day, {day}"
-    :wild(acreage, seed) => "A {acreage.name} field, no. {seed}"
-    :stormy_wild(acreage, seed) => "A {acreage.name} field, no. {seed}"
+    :daily(day, _) => "Field of the day, {day}"
+    :numbered(acreage, series, place) => "A {acreage.name} field, no. {series.number_at(place)}"
   }
 }
 
@@ -111,20 +114,18 @@ pub fn Field.title(self) -> Text {
 pub fn Field.key(self) -> Text {
   match self {
     :season(field) => "{field.number()}"
-    :daily(day) => "{day}"
-    :stormy_daily(day) => "{day}-storm"
-    :wild(acreage, seed) => "{acreage.name}-{seed}"
-    :stormy_wild(acreage, seed) => "{acreage.name}-{seed}"
+    :daily(day, series) => if series == :stormy { "{day}-storm" } else { "{day}" }
+    :numbered(acreage, series, place) => "{acreage.name}-{series.number_at(place)}"
   }
 }
 
 pub fn Field.from_key(key: Str) -> Field? {
-  if Date.parse(key) is some(day) { return :daily(day) }
-  if key.strip_suffix("-storm") is some(date) { return :stormy_daily(try Date.parse(date)) }
+  if Date.parse(key) is some(day) { return :daily(day, :plain) }
+  if key.strip_suffix("-storm") is some(date) { return :daily(try Date.parse(date), :stormy) }
   if key.cut('-') is (name, some(digits)) {
     (acreage, number) = (try Acreage.from_name(name), try digits.to_int())
-    if StormySeed.of(number) is some(seed) { return :stormy_wild(acreage, seed) }
-    return :wild(acreage, try Seed.of(number))
+    series = if number >= first_stormy_seed { Series.stormy } else { Series.plain }
+    return :numbered(acreage, series, try Place.of(number - series.number_at(0)))
   }
 
   :season(try SeasonField.all.first_where(field => key == "{field.number()}"))

@@ -9,10 +9,14 @@ test "a key that names no field is refused" {
   expect Field.from_key(key) is none
 }
 
-test "new fields are numbered from 200000 to 299999" {
-  expect Field.drawn(:small, 0).key() == "small-200000"
-  expect Field.drawn(:vast, 99_999).title() == "A vast field, no. 299999"
+test "the buttons' fields are numbered from 200000 to 299999" {
+  expect Field.of_size(:small, 0).key() == "small-200000"
+  expect Field.of_size(:vast, 99_999).title() == "A vast field, no. 299999"
   expect Field.from_key(each("small-199999", "vast-300000")) is none
+}
+
+test "a number at either end of Int's range names no field" {
+  expect Field.from_key("small-{each(Int.min_value(), Int.max_value())}") is none
 }
 
 test "only a date has a storm after it" {
@@ -21,8 +25,8 @@ test "only a date has a storm after it" {
 
 test "every size of field can be set" {
   acreage = each(Acreage.small, Acreage.broad, Acreage.vast)
-  clues = Field.wild(acreage, each(0..5)).puzzle().clues
-  expect clues.smudges().size == acreage.recipe().smudges
+  clues = Field.numbered(acreage, :plain, each(0..5)).puzzle().clues
+  expect clues.smudges().size == acreage.recipe(:plain).smudges
 }
 
 // Links and saved games hold only a field's key, so a change to the setter would spoil them.
@@ -75,7 +79,7 @@ test "six hundred links to plain fields keep their puzzles, and no two share one
   }
 
   for acreage in Acreage.all {
-    for seed in 0..78 { keys.push("{acreage.name}-{seed}") }
+    for number in 0..78 { keys.push("{acreage.name}-{number}") }
   }
 
   puzzles = keys.map(key => linked(key))
@@ -90,7 +94,7 @@ test "the links to stormy fields keep their puzzles, and no two share one" {
     == "9?3?24 324393 776387 7584?? 795225 | ? 16 ? 21 13 21 8 ? | every 3"
   var keys = List<Text>()
   for acreage in Acreage.all {
-    for seed in 200_000..200_050 { keys.push("{acreage.name}-{seed}") }
+    for number in 200_000..200_050 { keys.push("{acreage.name}-{number}") }
   }
 
   puzzles = keys.map(key => linked(key))

@@ -3,7 +3,7 @@
 import json
 import random
 import ./board { Board }
-import ./farm { Acreage, Field, SeasonField, Seed }
+import ./farm { Acreage, Field, Place, SeasonField }
 import ./game { Game }
 import ./plot { Cell, Edge }
 import ./progress { Attempt }
@@ -128,5 +128,5 @@ test "drawn play on the season's fields finds just the dead ends that a notebook
 // Field 4568 has the most false trails of the first 8,000 vast ones.
 test "drawn play on numbered fields finds just the dead ends that a notebook does" {
   set_time_limit(2m)
-  play_in_both(Field.wild(Acreage.all[each(0..3)], Seed(each(0, 1, 2, 4568))), 3)
+  play_in_both(Field.numbered(Acreage.all[each(0..3)], :plain, Place(each(0, 1, 2, 4568))), 3)
 }

@@ -1,5 +1,5 @@
 import time { Date }
-import ./farm { Acreage, Field, SeasonField, Seed }
+import ./farm { Acreage, Field, Place, SeasonField }
 import ./plot { Cell }
 import ./samples { answer_of, clues_of }
 
@@ -124,7 +124,7 @@ test "each field of the season has one answer, and needs every weight that it sh
 test "any linked field has one answer, and needs every weight" (field: Field) { expect_fair(field) }
 
 test "the first twenty fields of each size have one answer, and need every weight" {
-  expect_fair(:wild(Acreage.all[each(0..3)], Seed(each(0..20))))
+  expect_fair(:numbered(Acreage.all[each(0..3)], :plain, Place(each(0..20))))
 }
 
 // How many orders of strips would fit if there were no storm. This model never looks at the storm.
@@ -155,8 +155,8 @@ test "a field needs the storm just when brute force finds a second order" (field
   expect made.needs_storm() == (calm_orders(made.clues) > 1)
 }
 
-test "a new field of any size needs the storm, has one answer, and needs every weight" {
-  field = Field.drawn(Acreage.all[each(0..3)], Seed(each(0..30)))
+test "a button's numbered field of any size needs the storm, has one answer, and needs every weight" {
+  field = Field.of_size(Acreage.all[each(0..3)], Place(each(0..30)))
   expect calm_orders(field.puzzle().clues) > 1
   expect_fair(field)
 }
@@ -165,7 +165,8 @@ fn expect_stormy_day(day: Date) {
   field = Field.of_the_day(day)
   expect calm_orders(field.puzzle().clues) > 1
   expect_fair(field)
-  expect (field == Field.daily(day)) == (calm_orders(Field.daily(day).puzzle().clues) > 1)
+  plain = Field.daily(day, :plain)
+  expect (field == plain) == (calm_orders(plain.puzzle().clues) > 1)
   expect field.title() == "Field of the day, {day}"
 }
 
