@@ -36,8 +36,8 @@ pub fn hover(edge: Edge?) { @hovered = edge }
 pub fn press(event: PointerEvent, fit: Layout) {
   if event.button != 0 { return }
 
-  // This catches a second finger on the canvas, even if neither moves, which `draw_or_scroll` would
-  // never hear of.
+  // A second finger mustn't begin a tap of its own. `draw_or_scroll` can't stop that, since it
+  // hears nothing until a finger moves.
   if @drag is some(held) and held.pointer != event.id { return cancel() }
 
   at = fit.to_scene(event.x, event.y)
@@ -80,7 +80,7 @@ fn draw_or_scroll(event: TouchEvent) {
   is_page_tall = document.document_element.scroll_height > document.document_element.client_height
   is_scrolling = is_page_tall and drawn.is_swipe(play.board.clues.field)
 
-  // This catches a second finger that's off the canvas, which `press` never hears of.
+  // A second finger may be off the canvas, where `press` doesn't hear of it.
   is_pinching = event.touches.size > 1
 
   // The browser doesn't let a finger hold a page that's still gliding from the last swipe.

@@ -46,6 +46,16 @@ test "a finger cuts, unless it's interrupted or joined by another" {
   expect strips(tab).size == if ending == "lifted" { 1 } else { 0 }
 }
 
+test "a finger on a smudge chooses it, unless another finger is down" {
+  is_alone = each(true, false)
+  tab = open("/?field=4")
+  (wheat, smudge) = (pixel_at(tab, 1.5, 2.5), pixel_at(tab, 3.5, 1.5))
+  if not is_alone { tab.finger_down(css("canvas"), wheat.x, wheat.y, finger: 2) }
+  tab.finger_down(css("canvas"), smudge.x, smudge.y)
+  tab.finger_up()
+  expect tab.count(css(".smudge[aria-pressed=true]")) == if is_alone { 1 } else { 0 }
+}
+
 test "a drag is dropped if a key cuts the crop under it" {
   tab = open("/")
   point_at(tab, 3.5, 1.5)
