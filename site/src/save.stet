@@ -5,8 +5,13 @@ import ./rules/farm { Field, SeasonField }
 import ./rules/mending { Loss, Reading }
 import ./rules/progress { Attempt }
 
-live slot =
-  storage.slot("progress", Reading {}, from_text: Reading.of, on.outside_change: catch_up())
+live slot = storage.slot(
+  "progress",
+  Reading {},
+  from_text: Reading.of,
+  to_text: Reading.to_text,
+  on.outside_change: catch_up(),
+)
 
 pub live ribbons = @slot.value.progress.ribbons
 

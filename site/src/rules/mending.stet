@@ -16,17 +16,23 @@ pub type Loss = part | whole
 // What one reading of the saved text found. `is_damaged` says that part of it couldn't be read.
 pub data Reading { progress: Progress = Progress {}, is_damaged: Bool = false }
 
-// A slot holds what it has read, and this makes it write back only the progress.
+// The page's slot holds a Reading, but what's saved is only its progress.
 pub Reading is StandIn {
   fn stand_in(self) -> Progress { copy @progress }
   fn from_stand_in(take progress: Progress) -> Reading? { Reading { progress } }
 }
 
+// This gives the same text as the stand-in, but doesn't copy the whole save at every move.
+pub fn Reading.to_text(self) -> Text { json.encode(@progress) }
+
 // Reads all that it can of a save, and returns none if that isn't even a JSON object.
 pub fn Reading.of(text: Str) -> Reading? {
   var found = json.try_decode<Reading>(text) else (try salvage(text))
   for _, edit attempt in found.progress.attempts {
-    if drop_misspellings(edit attempt) { found.is_damaged = true }
+    if not is_misspelled(attempt) { continue }
+    attempt.edges.truncate(edges_of(attempt).size)
+    attempt.pencil = digits_of(attempt).map(digit => Int(digit else 0))
+    found.is_damaged = true
   }
 
   found
@@ -58,6 +64,11 @@ fn readable_entries<T: Json + Owned>(part: json.Node) -> Map<Text, T> {
   found
 }
 
+fn is_misspelled(attempt: Attempt) -> Bool {
+  attempt.edges.any(name => Edge.from_name(name) is none)
+    or attempt.pencil.any(amount => amount != 0 and Yield.of(amount) is none)
+}
+
 // The edges of a try's strips, up to the first name that's no edge.
 fn edges_of(attempt: Attempt) -> List<Edge> {
   var edges = List<Edge>()
@@ -68,16 +79,6 @@ fn edges_of(attempt: Attempt) -> List<Edge> {
 
 // The digit on each smudge, which is blank if the number that's saved is no yield.
 fn digits_of(attempt: Attempt) -> List<Yield?> { attempt.pencil.map(amount => Yield.of(amount)) }
-
-// Leaves a try with just the edges and digits that can be read. Returns whether it had others.
-fn drop_misspellings(edit attempt: Attempt) -> Bool {
-  (strips, pencil) = (edges_of(attempt).size, digits_of(attempt).map(digit => Int(digit else 0)))
-  if strips == attempt.edges.size and pencil == attempt.pencil { return false }
-  attempt.edges.truncate(strips)
-  attempt.pencil = pencil
-
-  true
-}
 
 // Plays a saved try through the rules, as far as they allow.
 pub fn resume(attempt: Attempt, clues: Clues) -> Board {

@@ -19,9 +19,13 @@ fn save_of(tries: [Try], won: [Ribbon]) -> Progress {
   save
 }
 
-test "a sound save is read as it was written" (tries: List<Try>, won: List<Ribbon>) {
+test "a sound save is read as it was written, and written as it was read" (
+  tries: List<Try>,
+  won: List<Ribbon>,
+) {
   save = save_of(tries, won)
   expect Reading.of(json.encode(save)) == Reading { progress: save }
+  expect damaged(save).to_text() == json.encode(save)
 }
 
 fn damaged(progress: Progress) -> Reading { Reading { progress, is_damaged: true } }
