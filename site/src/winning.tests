@@ -1,6 +1,8 @@
 // These tests finish fields, and read back the ribbons that they win.
 import test_tabs { BrowserTab, css }
-import ./helpers { answer_to_1, answer_to_2, answer_to_4, cut, message, open, point_at, won_message }
+import ./helpers {
+  answer_to_1, answer_to_2, answer_to_4, cut, message, open, point_at, won_message,
+}
 import ./rules/farm { Field }
 import ./words
 
